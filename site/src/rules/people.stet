@@ -1,0 +1,86 @@
+// The founder, the twelve suitors, and the children that a couple has.
+import ./faces { Airs, Face, Looks }
+import ./plates { Birth, Ink, Plates, Side }
+
+pub data Person { plates: Plates, face: Face }
+
+pub fn Person.has_nose(self) -> Bool { @plates.print_the_nose() }
+
+pub fn child(father: Person, mother: Person, birth: Birth) -> Person {
+  Person {
+    plates: plates.inherit(father.plates, mother.plates, birth),
+    face: faces.inherit(father.face, mother.face, birth),
+  }
+}
+
+pub const founder = Person {
+  plates: Plates { left: :blue, right: :pink },
+  face: face(:ginger, :sleepy, :jutting, :curls, :pale, :grin),
+}
+
+// Lords stand on the left of a marriage, and ladies on the right.
+pub table Suitor | surname: Str | side: Side {
+  bunting        | "Bunting"    | :left
+  crumb          | "Crumb"      | :left
+  dimsey         | "Dimsey"     | :left
+  fopp           | "Fopp"       | :left
+  gannet         | "Gannet"     | :left
+  huff           | "Huff"       | :left
+  lark           | "Lark"       | :right
+  mallow         | "Mallow"     | :right
+  nettle         | "Nettle"     | :right
+  pippin         | "Pippin"     | :right
+  quince         | "Quince"     | :right
+  rue            | "Rue"        | :right
+}
+
+pub fn Suitor.title(self) -> Text {
+  if @side == :left { "Lord {@surname}" } else { "Lady {@surname}" }
+}
+
+// No two of these, nor the founder, share more than one feature in either half of the face. So a
+// child always has something from each parent that the other parent couldn't have given.
+pub table face_of(suitor: Suitor) -> Face {
+  :bunting => face(:gold, :round, :double, :bob, :freckled, :grin)
+  :crumb   => face(:black, :spectacled, :double, :spikes, :pale, :toothy)
+  :dimsey  => face(:ginger, :round, :receding, :spikes, :freckled, :glum)
+  :fopp    => face(:white, :sleepy, :double, :curls, :tan, :toothy)
+  :gannet  => face(:black, :round, :jutting, :waves, :brown, :grin)
+  :huff    => face(:white, :round, :square, :curls, :brown, :glum)
+  :lark    => face(:gold, :merry, :jutting, :waves, :freckled, :toothy)
+  :mallow  => face(:ginger, :merry, :double, :curls, :freckled, :pout)
+  :nettle  => face(:black, :sleepy, :receding, :bob, :pale, :pout)
+  :pippin  => face(:black, :merry, :square, :bob, :brown, :toothy)
+  :quince  => face(:white, :spectacled, :jutting, :waves, :tan, :pout)
+  :rue     => face(:gold, :sleepy, :square, :bob, :tan, :glum)
+}
+
+fn face(
+  hair_color: faces.HairColor,
+  eye: faces.Eye,
+  chin: faces.Chin,
+  hair: faces.Hair,
+  skin: faces.Skin,
+  mouth: faces.Mouth,
+) -> Face {
+  Face { looks: Looks { hair_color, eye, chin }, airs: Airs { hair, skin, mouth } }
+}
+
+// The plates that a suitor brings, named for where the pink is.
+pub table Dowry | left_ink: Ink | right_ink: Ink {
+  both          | :pink         | :pink
+  left          | :pink         | :blank
+  right         | :blank        | :pink
+  neither       | :blank        | :blank
+}
+
+// What each suitor brings in one chronicle, in the order of the table of suitors.
+pub data Court { dowries: [Dowry; 12] }
+
+pub fn Court.person(self, suitor: Suitor) -> Person {
+  // The founder has the only blue.
+  claim not result.plates.has(:blue)
+
+  dowry = @dowries[Int(suitor)]
+  Person { plates: Plates { left: dowry.left_ink, right: dowry.right_ink }, face: face_of(suitor) }
+}
