@@ -1,0 +1,60 @@
+// Works a plan through, from the founder down.
+import ./people { Court, Person, Suitor, child, founder }
+import ./plan { Generation, Marriage, Match, Plan }
+import ./plates { Birth }
+
+// Each generation has three places. The founder is an only child, and so counts as an elder.
+pub type Role = born(Birth) | spouse
+pub data Place { generation: Generation, role: Role }
+
+pub fn heir_birth(plan: Plan, generation: Generation) -> Birth {
+  if generation == 1 { :elder } else { plan.successor(generation - 1) }
+}
+
+pub fn child_of(heir: Person, court: Court, spouse: Suitor, birth: Birth) -> Person {
+  match spouse.side {
+    :left => child(court.person(spouse), heir, birth)
+    :right => child(heir, court.person(spouse), birth)
+  }
+}
+
+// Those who carry on the line, from the founder to the first who isn't married.
+pub fn heirs(court: Court, plan: Plan) -> List<Person> {
+  claim result.size == plan.reach() and result[0] == founder
+  claim every i in 1..result.size {
+    follows(court, plan.matches[i - 1], result[i - 1], result[i])
+  }
+
+  // There's never a second blue, and once the blue has left the line, the Nose is gone for good.
+  claim every heir in result { heir.plates.count(:blue) <= 1 }
+  claim every later in 0..result.size {
+    every earlier in 0..later {
+      result[earlier].plates.has(:blue) or not result[later].has_nose()
+    }
+  }
+
+  var line: List<Person> = [founder]
+  for marriage in 1..plan.reach() {
+    spouse = plan.spouse(marriage) else panic("every heir within reach is married")
+    line.push(child_of(line[marriage - 1], court, spouse, plan.successor(marriage)))
+  }
+
+  line
+}
+
+spec fn follows(court: Court, arranged: Match, parent: Person, heir: Person) -> Bool {
+  arranged.spouse is some(spouse) and heir == child_of(parent, court, spouse, arranged.successor)
+}
+
+// It's none for a place that's empty, or that the line doesn't reach.
+pub fn person_at(court: Court, plan: Plan, place: Place) -> Person? {
+  match place.role {
+    :spouse => court.person(try plan.spouse(try Marriage.of(place.generation)))
+    :born(birth) if place.generation == 1 => if birth == :elder { founder } else { none }
+    :born(birth) => {
+      marriage = place.generation - 1
+      parent = try heirs(court, plan).get(marriage - 1)
+      child_of(parent, court, try plan.spouse(marriage), birth)
+    }
+  }
+}

@@ -1,0 +1,58 @@
+import ./faces { likeness }
+import ./people { Dowry }
+
+// Every suitor has pink on the left and a blank on the right.
+pub const sample_court = Court { dowries: [Dowry.left; 12] }
+
+pub fn sample_plan() -> Plan {
+  var plan = Plan()
+  plan.marry(1, :fopp)
+  plan.marry(2, :rue)
+  plan.choose_successor(2, :younger)
+  plan.marry(3, :lark)
+  plan
+}
+
+// A full plan, made from generated values.
+pub fn shuffled_plan(ranks: [u8; 12], successors: [Birth; 11]) -> Plan {
+  order = Suitor.all.sorted_by(suitor => ranks[Int(suitor)])
+  var plan = Plan()
+  for marriage in 1..=11 {
+    plan.marry(marriage, order[marriage])
+    plan.choose_successor(marriage, successors[marriage - 1])
+  }
+
+  plan
+}
+
+test "a lord moves the blue to the right, and the Nose vanishes and returns" {
+  line = heirs(sample_court, sample_plan())
+  expect line.map(heir => "{heir.plates.left.name} {heir.plates.right.name}")
+    == ["blue pink", "pink blue", "blue blank", "blue pink"]
+  expect line.map(heir => heir.has_nose()) == [true, true, false, true]
+}
+
+test "nobody is born below an empty place" {
+  plan = sample_plan()
+  expect person_at(sample_court, plan, Place { generation: 4, role: :born(:younger) }) is not none
+  expect person_at(sample_court, plan, Place { generation: 4, role: :spouse }) is none
+  expect person_at(sample_court, plan, Place { generation: 5, role: :born(:elder) }) is none
+}
+
+test "every child is like both parents, and the double of neither" (
+  ranks: [u8; 12],
+  successors: [Birth; 11],
+) {
+  plan = shuffled_plan(ranks, successors)
+  line = heirs(sample_court, plan)
+  for marriage in 1..=11 {
+    spouse = person_at(sample_court, plan, Place { generation: marriage, role: :spouse })
+      else panic("the plan is full")
+    for birth in Birth.all {
+      place = Place { generation: marriage + 1, role: :born(birth) }
+      born = person_at(sample_court, plan, place) else panic("the plan is full")
+      expect 3 <= likeness(born.face, line[marriage - 1].face) <= 4
+      expect 3 <= likeness(born.face, spouse.face) <= 4
+    }
+  }
+}
