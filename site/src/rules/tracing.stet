@@ -1,0 +1,63 @@
+// Follows a plate up the family tree. This reads only the plan's wiring and never an ink, so it
+// works on a part of the tree that hasn't been printed yet.
+import ./dynasty { Place, heir_birth, person_at }
+import ./people { Court }
+import ./plan { Plan }
+import ./plates { Ink, Side }
+
+// One plate in one person's hands.
+pub data Slot { place: Place, side: Side }
+
+pub fn is_outsider(place: Place) -> Bool { place.role == :spouse or place.generation == 1 }
+
+// Where the plate was a generation earlier, or none if its holder brought it in.
+pub fn source(plan: Plan, slot: Slot) -> Slot? {
+  claim (result is none) == is_outsider(slot.place)
+
+  :born(birth) = slot.place.role else return none
+  if slot.place.generation == 1 { return none }
+  generation = slot.place.generation - 1
+  role: dynasty.Role = if slot.side == plan.spouse_side(generation) {
+    :spouse
+  } else {
+    :born(heir_birth(plan, generation))
+  }
+
+  Slot { place: Place { generation, role }, side: birth.share() }
+}
+
+// Every hand that the plate has passed through, from this one back to whoever brought it in.
+pub fn trail(plan: Plan, slot: Slot) -> List<Slot> {
+  claim result.size >= 1 and result[0] == slot and is_outsider(result[result.size - 1].place)
+  claim every i in 1..result.size { source(plan, result[i - 1]) == result[i] }
+  claim result.size <= slot.place.generation
+
+  var hands: List<Slot> = [slot]
+  while source(plan, hands[hands.size - 1]) is some(earlier) { hands.push(earlier) }
+  hands
+}
+
+pub fn ink_at(court: Court, plan: Plan, slot: Slot) -> Ink? {
+  (try person_at(court, plan, slot.place)).plates.at(slot.side)
+}
+
+proof fn source_held_the_plate(court: Court, plan: Plan, slot: Slot) {
+  claim if ink_at(court, plan, slot) is some(ink) and source(plan, slot) is some(earlier) {
+    ink_at(court, plan, earlier) == ink
+  }
+}
+
+// The wiring and the inks are worked out separately, and agree: everyone on a plate's trail held
+// that ink, and a blue's trail ends at the founder.
+pub proof fn trail_is_true(court: Court, plan: Plan, slot: Slot, step: Int) {
+  require 0 <= step < trail(plan, slot).size and ink_at(court, plan, slot) is not none
+  claim ink_at(court, plan, trail(plan, slot)[step]) == ink_at(court, plan, slot)
+  claim if step == trail(plan, slot).size - 1 and ink_at(court, plan, slot) == some(:blue) {
+    trail(plan, slot)[step].place == Place { generation: 1, role: :born(:elder) }
+  }
+
+  if step > 0 {
+    trail_is_true(court, plan, slot, step - 1)
+    source_held_the_plate(court, plan, trail(plan, slot)[step - 1])
+  }
+}
