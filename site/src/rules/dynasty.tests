@@ -1,27 +1,16 @@
 import ./faces { likeness }
 import ./people { Dowry }
+import ./sample_plans { shuffled_plan }
 
 // Every suitor has pink on the left and a blank on the right.
-pub const sample_court = Court { dowries: [Dowry.left; 12] }
+const sample_court = Court { dowries: [Dowry.left; 12] }
 
-pub fn sample_plan() -> Plan {
+fn sample_plan() -> Plan {
   var plan = Plan()
   plan.marry(1, :fopp)
   plan.marry(2, :rue)
   plan.choose_successor(2, :younger)
   plan.marry(3, :lark)
-  plan
-}
-
-// A full plan, made from generated values.
-pub fn shuffled_plan(ranks: [u8; 12], successors: [Birth; 11]) -> Plan {
-  order = Suitor.all.sorted_by(suitor => ranks[Int(suitor)])
-  var plan = Plan()
-  for marriage in 1..=11 {
-    plan.marry(marriage, order[marriage])
-    plan.choose_successor(marriage, successors[marriage - 1])
-  }
-
   plan
 }
 

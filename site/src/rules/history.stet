@@ -1,0 +1,64 @@
+// What history demands of a dynasty, and whether it gets it.
+import ./dynasty { heir_birth, heirs }
+import ./people { Court, Person }
+import ./plan { Generation, Plan, generations }
+import ./plates { Birth }
+
+pub type Need = nose | no_nose | nose_on(Birth)
+pub type Verdict = triumph | disaster | wrong_child
+
+// `story` sets the scene, and the chronicler proclaims either `triumph` or `disaster`.
+pub data Crisis {
+  key generation: Generation,
+  need: Need,
+  title: Text = "",
+  story: Text = "",
+  triumph: Text = "",
+  disaster: Text = "",
+}
+
+pub data Puzzle { court: Court, crises: List<Crisis> }
+
+// History looks only at the heir, and never at the child who was passed over.
+pub fn judge(need: Need, heir: Person, birth: Birth) -> Verdict {
+  claim (result == :triumph) == is_met(need, heir, birth)
+
+  match need {
+    :no_nose => if heir.has_nose() { :disaster } else { :triumph }
+    _ if not heir.has_nose() => :disaster
+    :nose_on(wanted) if wanted != birth => :wrong_child
+    else => :triumph
+  }
+}
+
+spec fn is_met(need: Need, heir: Person, birth: Birth) -> Bool {
+  is_overprinted = heir.plates.count(:blue) == 1 and heir.plates.count(:pink) == 1
+  match need {
+    :nose => is_overprinted
+    :no_nose => not is_overprinted
+    :nose_on(wanted) => is_overprinted and birth == wanted
+  }
+}
+
+pub fn Puzzle.crisis_in(self, generation: Int) -> Crisis? {
+  @crises.first_where(crisis => crisis.generation == generation)
+}
+
+// It's none if the line stops short of the crisis.
+pub fn Puzzle.verdict(self, plan: Plan, crisis: Crisis) -> Verdict? {
+  heir = try heirs(@court, plan).get(crisis.generation - 1)
+  judge(crisis.need, heir, heir_birth(plan, crisis.generation))
+}
+
+pub fn Puzzle.is_fulfilled_by(self, plan: Plan) -> Bool {
+  claim result
+    == (plan.reach() == generations and every crisis in @crises {
+      is_met(
+        crisis.need,
+        heirs(@court, plan)[crisis.generation - 1],
+        heir_birth(plan, crisis.generation),
+      )
+    })
+
+  plan.reach() == generations and @crises.all(crisis => @verdict(plan, crisis) == some(:triumph))
+}

@@ -1,0 +1,90 @@
+// Searches for a way to fulfill a chronicle, keeping as much as it can of the top of a plan.
+import ./dynasty { child_of }
+import ./history { Puzzle, judge }
+import ./people { Person, Suitor, founder }
+import ./plan { Marriage, Plan, marriages }
+import ./plates { Birth, Plates }
+
+pub data Advice { marriage: Marriage, spouse: Suitor, successor: Birth }
+
+pub fn Advice.apply(self, edit plan: Plan) {
+  plan.marry(@marriage, @spouse)
+  plan.choose_successor(@marriage, @successor)
+}
+
+pub fn solve(puzzle: Puzzle, wishes: Plan) -> Plan? {
+  claim if result is some(plan) { puzzle.is_fulfilled_by(plan) }
+
+  var search = Search { puzzle, wishes }
+  if not search.extend(founder) { return none }
+  var plan = Plan()
+  for step in search.steps { step.apply(edit plan) }
+  if puzzle.is_fulfilled_by(plan) { plan } else { none }
+}
+
+// Sets right the first marriage that's empty, or from which there's no way to win.
+pub fn advise(puzzle: Puzzle, plan: Plan) -> Advice? {
+  solution = try solve(puzzle, plan)
+  for marriage in 1..=marriages {
+    if solution.matches[marriage - 1] == plan.matches[marriage - 1] { continue }
+    return Advice {
+      marriage,
+      spouse: try solution.spouse(marriage),
+      successor: solution.successor(marriage),
+    }
+  }
+
+  none
+}
+
+type Search {
+  puzzle: Puzzle,
+  wishes: Plan,
+  steps: List<Advice> = [],
+  dead_ends: Set<(Int, Plates)> = Set(),
+}
+
+// Adds the marriages from this heir down, or returns false and leaves the steps as they were.
+fn Search.extend(edit self, heir: Person) -> Bool {
+  marriage = Marriage.of(@steps.size + 1) else return true
+  position = (@spent(), heir.plates)
+  if @dead_ends.has(position) { return false }
+
+  for step in @options(marriage) {
+    next = child_of(heir, @puzzle.court, step.spouse, step.successor)
+    if @puzzle.crisis_in(marriage + 1) is some(crisis)
+        and judge(crisis.need, next, step.successor) != :triumph {
+      continue
+    }
+
+    @steps.push(step)
+    if @extend(next) { return true }
+    _ = @steps.pop()
+  }
+
+  @dead_ends.add(position)
+  false
+}
+
+// The player's own choice comes first, and then the suitors who aren't wanted elsewhere.
+fn Search.options(self, marriage: Marriage) -> List<Advice> {
+  wished = @wishes.successor(marriage)
+  Suitor.all
+    .filter(suitor => @steps.all(step => step.spouse != suitor))
+    .sorted_by(
+      suitor => (@wishes.spouse(marriage) != suitor, @wishes.marriage_of(suitor) is not none)
+    )
+    .flat_map(spouse => [wished, wished.other()].map(successor => Advice {
+      marriage,
+      spouse,
+      successor,
+    }))
+}
+
+// Suitors with the same side and plates are interchangeable, so this counts how many of each of
+// the eight kinds are married, with a hexadecimal digit for each kind.
+fn Search.spent(self) -> Int {
+  @steps.sum(
+    step => 16.pow(Int(@puzzle.court.dowries[Int(step.spouse)]) * 2 + Int(step.spouse.side))
+  )
+}
