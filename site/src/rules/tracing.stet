@@ -31,9 +31,15 @@ pub fn trail(plan: Plan, slot: Slot) -> List<Slot> {
   claim result.size >= 1 and result[0] == slot and is_outsider(result[result.size - 1].place)
   claim every i in 1..result.size { source(plan, result[i - 1]) == result[i] }
   claim result.size <= slot.place.generation
+  claim terminates
 
   var hands: List<Slot> = [slot]
-  while source(plan, hands[hands.size - 1]) is some(earlier) { hands.push(earlier) }
+  while source(plan, hands[hands.size - 1]) is some(earlier) {
+    decreases hands[hands.size - 1].place.generation
+
+    hands.push(earlier)
+  }
+
   hands
 }
 

@@ -1,0 +1,21 @@
+// The chronicles, from the gentlest to the hardest.
+import ../rules/chronicle { Chronicle }
+import ./coronation
+import ./lean_years
+import ./pink_season
+import ./revolution
+import ./whole_truth
+
+pub type Book = coronation | lean_years | pink_season | revolution | whole_truth
+
+pub fn Book.chronicle(self) -> read Chronicle {
+  match self {
+    :coronation => coronation.tale
+    :lean_years => lean_years.tale
+    :pink_season => pink_season.tale
+    :revolution => revolution.tale
+    :whole_truth => whole_truth.tale
+  }
+}
+
+pub fn Book.next(self) -> Book? { Book.all.get(Int(self) + 1) }
