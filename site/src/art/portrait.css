@@ -1,0 +1,33 @@
+.portrait { display: block; width: 100%; overflow: visible; pointer-events: none }
+.mirrored { transform: translateX(130px) scaleX(-1) }
+.canvas { fill: var(--white) }
+.wash { fill: var(--plate); opacity: 0.62; translate: var(--slip) }
+.wash.ink-blank { fill: none }
+
+.slip-0 { --slip: 1.5px 1px }
+.slip-1 { --slip: -1.3px 1.3px }
+.slip-2 { --slip: 1.2px -1.2px }
+.slip-3 { --slip: -1.5px -0.8px }
+
+.cloth-0 { --cloth: var(--green) }
+.cloth-1 { --cloth: #dd5a38 }
+.cloth-2 { --cloth: #9aa83a }
+
+.skin-pale { --skin: #fff0dc }
+.skin-freckled { --skin: #fbd7ac }
+.skin-tan { --skin: #e2a868 }
+.skin-brown { --skin: #b4774a }
+
+.hair-black { --hair: #554b60 }
+.hair-gold { --hair: #fbd850 }
+.hair-ginger { --hair: #f07c2c }
+.hair-white { --hair: #f1f0ea }
+
+.nose, .sign { isolation: isolate; --slip: 0 0 }
+.nose-blue { fill: color-mix(in srgb, var(--blue) 62%, white); translate: -2px -4px }
+.nose-pink { fill: var(--pink); translate: 2px 3px; mix-blend-mode: multiply }
+.shine { fill: none; stroke: var(--white); stroke-width: 2.6; stroke-linecap: round; opacity: 0.8 }
+
+.sign { display: inline-block; width: 2em; flex: none; vertical-align: middle }
+.banned { fill: var(--white); stroke: var(--ink); stroke-width: 5; stroke-linejoin: round }
+.strike { stroke: var(--red); stroke-width: 10; stroke-linecap: round }
