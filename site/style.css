@@ -6,6 +6,7 @@
 :root {
   --paper: #f6edd9;
   --white: #fffaee;
+  --desk: #ecdcb4;
   --ink: #29223b;
   --faded: #655c6c;
   --pencil: #a79c92;
@@ -29,3 +30,15 @@ body { background: var(--paper); color: var(--ink); line-height: 1.3 }
 .ink-blue { --plate: var(--blue) }
 .ink-pink { --plate: var(--pink) }
 .ink-blank { --plate: var(--white) }
+
+/* A portrait, a plate or a lever that's pressed has none of a button's own looks. */
+:where(.frame, .holder, .dismiss, .suitor, .lever) { all: unset; box-sizing: border-box }
+button:enabled { cursor: pointer }
+button:focus-visible { outline: 3px solid var(--green); outline-offset: 2px }
+
+html { scroll-behavior: smooth }
+
+@media (prefers-reduced-motion: reduce) {
+  html { scroll-behavior: auto }
+  * { animation: none !important; transition: none !important }
+}

@@ -1,5 +1,7 @@
 // The chronicles, from the gentlest to the hardest.
 import ../rules/chronicle { Chronicle }
+import ../rules/plan { Plan }
+import ../rules/solver { solve }
 import ./coronation
 import ./lean_years
 import ./pink_season
@@ -19,3 +21,9 @@ pub fn Book.chronicle(self) -> read Chronicle {
 }
 
 pub fn Book.next(self) -> Book? { Book.all.get(Int(self) + 1) }
+
+// Every chronicle can be fulfilled with the suitors provided. The build runs the search, and
+// `solve` is proved to return only a plan that wins.
+const solved = Book.all.filter(book => solve(book.chronicle().puzzle, Plan()) is not none)
+
+claim every book: Book { solved.has(book) }

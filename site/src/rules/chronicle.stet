@@ -1,20 +1,9 @@
-// A puzzle with a story round it, which can't exist without a solution.
+// A puzzle with a story round it.
 import ./history { Crisis, Puzzle }
 import ./people { Court, Dowry }
-import ./plan { Plan }
-import ./solver { solve }
 
-pub type Chronicle {
-  pub readonly title: Text,
-  pub readonly preface: Text,
-  pub readonly ending: Text,
-  pub readonly puzzle: Puzzle,
-  solution: Plan,
-}
-  // Every chronicle can be fulfilled with the suitors provided.
-  claim @puzzle.is_fulfilled_by(@solution)
+pub data Chronicle { title: Text, preface: Text, ending: Text, puzzle: Puzzle }
 
-// The chronicles are constants, so this runs in the build, and a hopeless one stops the build.
 pub fn Chronicle.new(
   title: Str,
   preface: Str,
@@ -29,7 +18,5 @@ pub fn Chronicle.new(
     dowries[i + 6] = ladies[i]
   }
 
-  puzzle = Puzzle { court: Court { dowries }, crises }
-  solution = solve(puzzle, Plan()) else panic("a chronicle can't be fulfilled")
-  Chronicle { title, preface, ending, puzzle, solution }
+  Chronicle { title, preface, ending, puzzle: Puzzle { court: Court { dowries }, crises } }
 }

@@ -20,7 +20,7 @@ pub type Plan { pub readonly matches: [Match; marriages] }
     }
   }
 
-Plan is Json
+pub Plan is Json
 
 pub fn Plan.new() -> Plan { Plan { matches: [Match {}; marriages] } }
 

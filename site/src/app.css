@@ -1,0 +1,32 @@
+.page {
+  display: grid;
+  grid-template-columns: minmax(0, 66rem) clamp(17rem, 42vh, 23rem);
+  justify-content: center;
+  background: var(--paper);
+  color: var(--ink);
+}
+
+main { position: relative; container-type: inline-size; padding: 0 1.5rem 3rem }
+
+/* The grain lies over the pictures. Small print is lifted above it, to stay legible. */
+main::after {
+  content: "";
+  position: absolute;
+  inset: 0;
+  background: url(/grain.svg);
+  pointer-events: none;
+}
+
+.desk {
+  position: sticky;
+  top: 0;
+  z-index: 3;
+  display: flex;
+  flex-direction: column;
+  gap: 0.7rem;
+  height: 100dvh;
+  padding: 0.8rem 1rem;
+  overflow-y: auto;
+  border-inline: 2px solid;
+  background: var(--desk);
+}

@@ -1,0 +1,31 @@
+.suitors { display: grid; grid-template-columns: 1fr 1fr; gap: 1.1rem }
+.bench { display: grid; grid-template-columns: 1fr 1fr; gap: 0.4rem 0.5rem; align-content: start }
+h2 { grid-column: 1 / -1; border-bottom: 1px solid; font-size: 1rem; white-space: nowrap }
+h2 small { font-size: 0.85rem; font-weight: normal; font-style: italic }
+
+.suitor { position: relative; font-size: 0.85rem; text-align: center }
+.likeness { display: block; transition: rotate 0.15s, opacity 0.2s }
+.suitor:hover .likeness { rotate: -3deg }
+.married .likeness { opacity: 0.35 }
+
+.dowry {
+  position: relative;
+  display: grid;
+  grid-template-columns: 1fr 1fr;
+  gap: 10%;
+  margin: -8% 7% 0;
+}
+
+.wed {
+  position: absolute;
+  top: 22%;
+  left: 50%;
+  width: 2.6em;
+  translate: -50%;
+  rotate: -8deg;
+  border-radius: 50%;
+  background: var(--ink);
+  color: var(--white);
+  font-weight: bold;
+  line-height: 2.6;
+}

@@ -1,0 +1,64 @@
+// The supply of suitors, with the lords on the left as they stand in a marriage.
+import ../art/costumes
+import ../art/plate { Plate }
+import ../art/portrait { Portrait }
+import ../rules/people { Suitor }
+import ../rules/plan { generations }
+import ../rules/plates { Side }
+import ../rules/words
+import ../state/game
+import ../state/planning
+
+pub view Suitors() {
+  <div class="suitors">
+    for side in Side.all {
+      <section class="bench">
+        <h2>
+          if side == :left {
+            "Lords " <small>"stand left"</small>
+          } else {
+            "Ladies " <small>"stand right"</small>
+          }
+        </h2>
+        for suitor in Suitor.all.filter(it => it.side == side) { <Card suitor={suitor}/> }
+      </section>
+    }
+  </div>
+}
+
+view Card(suitor: Suitor) {
+  live person = game.court.person(suitor)
+  live marriage = game.arranged.marriage_of(suitor)
+
+  // The second click of a double click would only move the suitor on to the next marriage.
+  <button
+    class="suitor"
+    class.married={@marriage is not none}
+    aria-label={suitor.title()}
+    aria-description="{words.describe(@person)}{@marriage.map(it => ", in marriage {it}") else ""}"
+    on.click={if event.click_count <= 1 { planning.choose(suitor) }}
+  >
+    <span class="likeness">
+      <Miniature suitor={suitor}/>
+    </span>
+    {suitor.surname}
+    if @marriage is some(marriage) { <span class="wed">{words.numeral(marriage)}</span> }
+  </button>
+}
+
+// Suitors dress for the marriage that's on offer.
+view Miniature(suitor: Suitor) {
+  live person = game.court.person(suitor)
+  live era =
+    costumes.era(game.arranged.marriage_of(suitor) else (planning.current else generations))
+
+  <Portrait
+    person={@person}
+    costume={costumes.married(@era, suitor.side)}
+    facing={suitor.side.other()}
+    seed={Int(suitor)}
+  />
+  <span class="dowry">
+    for side in Side.all { <Plate ink={@person.plates.at(side)}/> }
+  </span>
+}

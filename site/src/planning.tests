@@ -1,0 +1,56 @@
+import test_tabs { css, open_tab }
+import ./playing { choose, plates, spouses }
+
+with test_tabs
+
+test "at first only the founder is printed, with the only blue" {
+  tab = open_tab("/")
+  expect tab.count(css(".generation .portrait")) == 1
+  expect tab.count(css("#generation-1 .nose")) == 1
+  expect plates(tab, "#generation-1 .role-elder") == "blue pink"
+  expect tab.count(css(".suitor")) == 12 and tab.count(css(".suitor .ink-blue")) == 0
+  expect tab.texts(css(".need")) == ["Nose required", "Nose forbidden", "Nose required"]
+  expect tab.texts(css("#generation-7 h3")) == ["The Wanted Posters"]
+}
+
+test "suitors fill the marriages in turn, with the plates that their cards show" {
+  tab = open_tab("/")
+  expect plates(tab, `[aria-label="Lady Lark"]`) == "blank pink"
+  choose(tab, ["Lord Fopp", "Lady Lark"])
+  expect spouses(tab) == ["Lord Fopp", "Lady Lark"]
+  expect plates(tab, "#generation-2 .role-spouse") == "blank pink"
+  expect plates(tab, "#generation-2 .role-elder") == "unknown unknown"
+  expect tab.texts(css(".wed")) == ["I", "II"]
+  expect tab.attribute("Marriage 3", "aria-pressed") == "true"
+}
+
+test "lords stand on the left, and ladies on the right" {
+  tab = open_tab("/")
+  choose(tab, ["Lord Fopp", "Lady Lark"])
+  expect tab.count(css(`#generation-1 .role-spouse[style*="36.58%"]`)) == 1
+  expect tab.count(css(`#generation-1 .role-elder[style*="63.42%"]`)) == 1
+  expect tab.count(css(`#generation-2 .role-spouse[style*="63.42%"]`)) == 1
+}
+
+test "a married suitor changes places, and one who's sent away leaves a gap to fill" {
+  tab = open_tab("/")
+  choose(tab, ["Lord Fopp", "Lady Lark", "Lady Rue", "Marriage 1", "Lady Rue"])
+  expect spouses(tab) == ["Lady Rue", "Lady Lark", "Lord Fopp"]
+  tab.click("Send away Lady Lark")
+  expect tab.is_focused("Marriage 2")
+  tab.click("Lord Huff")
+  expect spouses(tab) == ["Lady Rue", "Lord Huff", "Lord Fopp"]
+}
+
+test "a double click marries a suitor once" {
+  tab = open_tab("/")
+  tab.double_click("Lord Fopp")
+  expect tab.texts(css(".wed")) == ["I"]
+}
+
+test "either child can be made the heir" {
+  tab = open_tab("/")
+  expect tab.texts(css("#generation-3 .heir .plaque")) == ["Elder"]
+  tab.click("Younger is heir 3")
+  expect tab.texts(css("#generation-3 .heir .plaque")) == ["Younger"]
+}

@@ -1,0 +1,48 @@
+// One attempt at a chronicle: the plan, how much of it is in ink, and what that has cost.
+import json { Json }
+import ./dynasty { Place, heir_birth, person_at }
+import ./people { Court, Person }
+import ./plan { Generation, Marriage, Plan }
+
+pub type Sheet {
+  pub readonly plan: Plan,
+  pub readonly printed: Generation,
+  pub readonly pulls: Size,
+}
+  // Nobody is printed without both parents.
+  claim @printed <= @plan.reach()
+
+pub Sheet is Json
+
+pub fn Sheet.new() -> Sheet { Sheet { plan: Plan(), printed: 1, pulls: 0 } }
+
+// Prints as far as the marriages go. A pull that has nothing new to print isn't counted.
+pub fn Sheet.pull(edit self) {
+  claim @printed == @plan.reach() and @plan == old @plan
+  claim @pulls == (old @pulls) + (if @printed > old @printed { 1 } else { 0 })
+
+  if @plan.reach() > @printed { @pulls += 1 }
+  @printed = @plan.reach()
+}
+
+// Takes a new plan, and puts back into pencil whoever now has a different ancestor.
+pub fn Sheet.revise(edit self, plan: Plan) {
+  claim @plan == plan and @pulls == old @pulls and @printed <= old @printed
+  claim every marriage in 1..@printed { is_same_couple(old @plan, plan, marriage) }
+  claim @printed == old @printed or not is_same_couple(old @plan, plan, @printed)
+
+  var kept: Generation = 1
+  while kept < @printed and is_same_couple(@plan, plan, kept) { kept += 1 }
+  @printed = kept
+  @plan = plan
+}
+
+fn is_same_couple(a: Plan, b: Plan, marriage: Marriage) -> Bool {
+  a.spouse(marriage) == b.spouse(marriage) and heir_birth(a, marriage) == heir_birth(b, marriage)
+}
+
+// A spouse can be seen at once, but a child only once printed.
+pub fn shown_at(court: Court, plan: Plan, printed: Generation, place: Place) -> Person? {
+  if place.role != :spouse and place.generation > printed { return none }
+  person_at(court, plan, place)
+}

@@ -1,0 +1,39 @@
+// The changes that a player makes to the plan.
+import ../rules/people { Suitor }
+import ../rules/plan { Marriage, Plan }
+import ../rules/plates { Birth }
+import ./game
+import ./scrolling
+
+var picked: Marriage? = none
+
+// Where the next suitor who's chosen will go.
+pub live current: Marriage? = if @picked is none { game.arranged.next_vacancy(1) } else { @picked }
+
+pub fn pick(marriage: Marriage) { @picked = marriage }
+
+pub fn choose(suitor: Suitor) {
+  marry(@current else return, suitor)
+  if @current is some(next) { scrolling.show_generation(next) }
+}
+
+pub fn marry(marriage: Marriage, suitor: Suitor) {
+  change(plan => plan.marry(marriage, suitor))
+  @picked = game.arranged.next_vacancy(marriage)
+}
+
+pub fn dismiss(marriage: Marriage) {
+  change(plan => plan.dismiss(marriage))
+  @picked = marriage
+  Window.focus("seat-{marriage}")
+}
+
+pub fn choose_successor(marriage: Marriage, birth: Birth) {
+  change(plan => plan.choose_successor(marriage, birth))
+}
+
+fn change(make_change: fn(edit Plan)) {
+  var plan = copy game.arranged
+  make_change(edit plan)
+  game.revise(plan)
+}

@@ -1,0 +1,41 @@
+.notice {
+  grid-area: notice;
+  z-index: 1;
+  padding: 0 1.2rem 1rem 0;
+  font-size: 0.92rem;
+  line-height: 1.25;
+}
+
+p { line-height: inherit }
+
+h2 {
+  display: flex;
+  align-items: baseline;
+  justify-content: space-between;
+  margin-bottom: 0.3rem;
+  border-top: 2px solid;
+  font-size: 1.6rem;
+}
+
+h2 small { font-size: 0.9rem; font-weight: normal; color: var(--faded) }
+h3 { margin: 0.4rem 0 0.15rem; font-size: 1.15rem; line-height: 1.1 }
+
+.crisis {
+  padding: 0 0.6rem 0.6rem;
+  border: 2px solid;
+  background: var(--white);
+  box-shadow: 4px 4px 0 var(--gold);
+  rotate: -0.8deg;
+}
+
+.need {
+  display: flex;
+  align-items: center;
+  gap: 0.4em;
+  padding: 0.3rem 0;
+  border-bottom: 1px solid;
+  font-weight: bold;
+  font-variant: small-caps;
+}
+
+.story { font-style: italic }

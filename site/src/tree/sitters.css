@@ -1,0 +1,97 @@
+/* --unit is one unit of layout.stet, so that the portraits line up with the pipes. */
+.sitters { position: relative; height: calc(212 * var(--unit)) }
+
+.sitter {
+  position: absolute;
+  width: calc(130 * var(--unit));
+  margin-left: calc(-65 * var(--unit));
+  font-size: max(10px, 15 * var(--unit));
+  transition: left 0.35s;
+}
+
+.frame {
+  position: relative;
+  display: block;
+  width: 100%;
+  height: calc(160 * var(--unit));
+}
+
+.picture { display: block }
+.spare .picture { opacity: 0.8 }
+button.frame:hover .picture { opacity: 1 }
+button.frame:hover .sketch { background: var(--white) }
+
+.sketch {
+  display: block;
+  width: 100%;
+  height: 100%;
+  border: 1.5px dashed var(--pencil);
+  fill: none;
+  stroke: var(--pencil);
+  stroke-width: 1.3;
+}
+
+.guides { stroke-dasharray: 1 6; stroke-linecap: round; stroke-width: 2 }
+.heir .sketch { border: 4px double var(--faded) }
+
+.vacancy {
+  display: grid;
+  place-content: center;
+  justify-items: center;
+  gap: 0.3em;
+  color: var(--faded);
+  font-style: italic;
+}
+
+.vacancy :global(svg) { width: 2em; height: 2em }
+.seat[aria-pressed="true"] { box-shadow: 0 0 0 3px var(--paper), 0 0 0 6px var(--purple) }
+.seat[aria-pressed="true"] .vacancy { background: #fbe7a6; color: var(--ink) }
+
+.plaque, .tag {
+  position: absolute;
+  z-index: 1;
+  left: 50%;
+  translate: -50%;
+  white-space: nowrap;
+  text-align: center;
+  border: 1.5px solid;
+}
+
+.plaque {
+  top: calc(156 * var(--unit));
+  min-width: 94%;
+  padding: 0 0.2em;
+  line-height: calc(25 * var(--unit) - 2px);
+  background: var(--white);
+}
+
+.pencil .plaque { background: var(--paper); color: var(--faded); border-color: var(--pencil) }
+
+.tag {
+  top: -0.9em;
+  padding: 0 0.45em;
+  font-size: max(9px, 0.85em);
+  background: var(--paper);
+  color: var(--faded);
+}
+
+.spare .tag { top: auto; bottom: 8% }
+.heir .tag, .spare:hover .tag { background: var(--ink); border-color: var(--ink); color: var(--white) }
+
+.plates { display: flex; justify-content: center; margin-top: calc(20 * var(--unit)) }
+.holder { width: calc(64 * var(--unit)); padding: 0 calc(12 * var(--unit)) }
+
+.dismiss {
+  position: absolute;
+  top: -11px;
+  right: -11px;
+  display: grid;
+  place-items: center;
+  width: 24px;
+  height: 24px;
+  border: 1.5px solid;
+  border-radius: 50%;
+  background: var(--white);
+}
+
+.dismiss:hover { background: var(--gold) }

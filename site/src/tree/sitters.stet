@@ -1,0 +1,149 @@
+// The three places in a generation: two children, and the heir's spouse.
+import icons { Icon }
+import ../art/costumes { Costume }
+import ../art/plate { Plate }
+import ../art/portrait { Portrait }
+import ../rules/dynasty { Place, heir_birth }
+import ../rules/people { Person }
+import ../rules/plan { Generation, Marriage, Plan, generations }
+import ../rules/plates { Birth, Side }
+import ../rules/sheet { shown_at }
+import ../rules/words
+import ../state/game
+import ../state/planning
+import ./layout { sheet_width }
+
+pub view Sitters(generation: Generation) {
+  <div class="sitters">
+    <Sitter place={Place { generation, role: :born(:elder) }}/>
+    if generation > 1 {
+      <Sitter place={Place { generation, role: :born(:younger) }}/>
+    }
+    if generation < generations { <Sitter place={Place { generation, role: :spouse }}/> }
+  </div>
+}
+
+view Sitter(place: Place) {
+  live person = shown_at(game.court, game.arranged, game.attempt.printed, place)
+  live across = 100.0 * F64(layout.center(game.arranged, place)) / F64(sheet_width)
+  live role = if place.role is :born(birth) { birth.name } else { "spouse" }
+
+  <div
+    class="sitter role-{@role}"
+    class.pencil={@person is none}
+    style.left="{@across.round_to(2)}%"
+  >
+    match place.role {
+      :spouse => <Seat place={place} person={@person}/>
+      :born(_) if place.generation == 1 => {
+        <div class="frame">
+          <Picture place={place} person={@person}/>
+          <span class="plaque">"The Founder"</span>
+        </div>
+      }
+      :born(birth) => <Child place={place} birth={birth} person={@person}/>
+    }
+    <div class="plates">
+      for side in Side.all {
+        <span class="holder"><Plate ink={@person?.plates.at(side)}/></span>
+      }
+    </div>
+  </div>
+}
+
+view Child(place: Place, birth: Birth, person: Person?) {
+  live is_heir = heir_birth(game.arranged, place.generation) == birth
+
+  <button
+    class="frame"
+    class.heir={@is_heir}
+    class.spare={not @is_heir}
+    aria-pressed={@is_heir}
+    aria-label="{words.rank(birth)} is heir {place.generation}"
+    aria-description={person.map(it => words.describe(it))}
+    on.click={if event.click_count <= 1 { planning.choose_successor(place.generation - 1, birth) }}
+  >
+    <Picture place={place} person={person}/>
+    <span class="tag">
+      if @is_heir { "Heir" } else { "Make heir" }
+    </span>
+    <span class="plaque">
+      if person is not none {
+        <span class="roomy">"{words.given_name(place.generation, birth)} the "</span>
+      }
+      {words.rank(birth)}
+    </span>
+  </button>
+}
+
+view Seat(place: Place, person: Person?) {
+  live marriage: Marriage = place.generation
+  live spouse = game.arranged.spouse(@marriage)
+  live is_current = planning.current == @marriage
+
+  <button
+    class="frame seat"
+    id="seat-{@marriage}"
+    aria-label="Marriage {@marriage}"
+    aria-pressed={@is_current}
+    aria-description={@spouse?.title() else "empty"}
+    on.click={planning.pick(@marriage)}
+  >
+    if @spouse is some(spouse) {
+      <Picture key={spouse} place={place} person={person}/>
+      <span class="plaque">{spouse.title()}</span>
+    } else {
+      <span class="sketch vacancy">
+        <Icon name={icons.heart}/>if @is_current { "Choose a suitor" }
+      </span>
+      <span class="plaque">"Spouse"</span>
+    }
+  </button>
+  if @spouse is some(spouse) {
+    <button
+      class="dismiss"
+      aria-label="Send away {spouse.title()}"
+      on.click={planning.dismiss(@marriage)}
+    >
+      <Icon name={icons.x}/>
+    </button>
+  }
+}
+
+view Picture(place: Place, person: Person?) {
+  if person is some(sitter) {
+    <span class="picture">
+      <Portrait
+        person={sitter}
+        costume={costume(game.arranged, place)}
+        facing={layout.facing(game.arranged, place)}
+        seed={seed(game.arranged, place)}
+      />
+    </span>
+  } else {
+    <svg class="sketch" viewBox="0 0 130 160" aria-hidden="true">
+      <path class="guides" d="M33 2 V158 M97 2 V158"/>
+      <ellipse cx="65" cy="72" rx="24" ry="34"/>
+      <path d="M22 156 Q24 124 54 118 V103 M108 156 Q106 124 76 118 V103"/>
+    </svg>
+  }
+}
+
+pub fn costume(plan: Plan, place: Place) -> Costume {
+  era = costumes.era(place.generation)
+  match place.role {
+    :spouse => costumes.married(era, plan.spouse_side(place.generation))
+    :born(birth) if birth != heir_birth(plan, place.generation) => costumes.bareheaded(era)
+    _ if place.generation == 1 or place.generation == generations => costumes.crowned(era)
+    _ if plan.spouse(place.generation) is some(spouse) => costumes.married(era, spouse.side.other())
+    else => costumes.bareheaded(era)
+  }
+}
+
+// A spouse keeps the colors that they wore as a suitor.
+fn seed(plan: Plan, place: Place) -> Int {
+  match place.role {
+    :born(birth) => place.generation + Int(birth)
+    :spouse => plan.spouse(place.generation).map(suitor => Int(suitor)) else 0
+  }
+}
