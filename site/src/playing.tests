@@ -21,3 +21,33 @@ pub fn ink_of(tab: BrowserTab, selector: Str) -> Text {
     .filter(ink => tab.count(css("{selector}.ink-{ink}")) > 0)
     .join("+")
 }
+
+// A solution to the first chronicle, worked out by hand. The blue goes to the younger child two
+// generations after each lord marries in.
+pub fn arrange_the_coronation(tab: BrowserTab) {
+  choose(tab, [
+    "Lady Nettle", "Lord Crumb", "Lady Lark", "Lady Mallow", "Lord Dimsey", "Lord Bunting",
+  ])
+  choose(tab, ["Lady Pippin", "Lady Quince", "Lord Fopp", "Lady Rue", "Lord Gannet"])
+  for generation in [4, 7, 8, 11] { tab.click("Younger is heir {generation}") }
+}
+
+pub fn print_at_once(tab: BrowserTab) {
+  tab.click("Pull the lever")
+  tab.click("Skip ahead")
+}
+
+// A letter for each heir's portrait: N for the Nose, s for a snub, and a dot for pencil.
+pub fn noses(tab: BrowserTab) -> Text {
+  var line = ""
+  for generation in 1..=12 {
+    heir = "#generation-{generation} .frame:not(.spare, .seat)"
+    line.add("N".repeat(tab.count(css("{heir} .nose"))))
+    line.add("s".repeat(tab.count(css("{heir} .snub"))))
+    line.add(".".repeat(tab.count(css("{heir} .sketch"))))
+  }
+
+  line
+}
+
+pub fn speech(tab: BrowserTab) -> Text { tab.texts(css(".speech")).join("") }

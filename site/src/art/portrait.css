@@ -28,6 +28,7 @@
 .nose-pink { fill: var(--pink); translate: 2px 3px; mix-blend-mode: multiply }
 .shine { fill: none; stroke: var(--white); stroke-width: 2.6; stroke-linecap: round; opacity: 0.8 }
 
-.sign { display: inline-block; width: 2em; flex: none; vertical-align: middle }
-.banned { fill: var(--white); stroke: var(--ink); stroke-width: 5; stroke-linejoin: round }
+.sign { display: inline-block; width: 2.5em; flex: none; vertical-align: middle }
+.pupil { fill: var(--ink) }
+.plain { fill: var(--white); stroke: var(--ink); stroke-width: 5; stroke-linejoin: round }
 .strike { stroke: var(--red); stroke-width: 10; stroke-linecap: round }

@@ -73,15 +73,17 @@ view Nose() {
   </g>
 }
 
-// The Nose by itself, as a sign. It's struck out where it isn't wanted.
+// The Nose as a small sign. It's struck out where it isn't wanted.
 pub view NoseSign(is_wanted: Bool) {
-  <svg class="sign" viewBox="78 46 112 82" aria-hidden="true">
+  <svg class="sign" viewBox="22 42 166 88" aria-hidden="true">
+    <ellipse class="plain" cx="60" cy="85" rx="33" ry="38"/>
+    <circle class="pupil" cx="69" cy="74" r="6"/>
     if is_wanted {
       <path class="nose-blue" d={nose_outline}/>
       <path class="nose-pink" d={nose_outline}/>
     } else {
-      <path class="banned" d="{nose_outline}Z"/>
-      <path class="strike" d="M102 120 L164 54"/>
+      <path class="plain" d="{nose_outline}Z"/>
+      <path class="strike" d="M108 120 L164 54 M108 54 L164 120"/>
     }
   </svg>
 }

@@ -3,6 +3,7 @@ import ../rules/people { Suitor }
 import ../rules/plan { Marriage, Plan }
 import ../rules/plates { Birth }
 import ./game
+import ./press
 import ./scrolling
 
 var picked: Marriage? = none
@@ -35,5 +36,7 @@ pub fn choose_successor(marriage: Marriage, birth: Birth) {
 fn change(make_change: fn(edit Plan)) {
   var plan = copy game.arranged
   make_change(edit plan)
+  if plan == game.arranged { return }
+  press.halt()
   game.revise(plan)
 }

@@ -39,3 +39,25 @@ h3 { margin: 0.4rem 0 0.15rem; font-size: 1.15rem; line-height: 1.1 }
 }
 
 .story { font-style: italic }
+
+.crisis + .news { margin-top: 0.7rem }
+.alarming { color: var(--red) }
+
+.stamp {
+  display: block;
+  width: fit-content;
+  margin: -1.1rem 0 0.35rem auto;
+  padding: 0.05em 0.5em;
+  rotate: -5deg;
+  border: 4px double;
+  background: var(--white);
+  color: var(--deep-green);
+  font-size: 1.05rem;
+  letter-spacing: 0.08em;
+  text-transform: uppercase;
+}
+
+.stamp.failed { color: var(--red); rotate: 4deg }
+.fresh .stamp { animation: stamp 0.2s 0.6s ease-in backwards }
+
+@keyframes stamp { from { scale: 3; opacity: 0 } }

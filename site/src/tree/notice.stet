@@ -2,8 +2,10 @@
 import ../art/costumes
 import ../art/portrait { NoseSign }
 import ../rules/plan { Generation }
+import ../rules/proclamations { Proclamation }
 import ../rules/words
 import ../state/game
+import ../state/press
 
 pub view Notice(generation: Generation) {
   live crisis = game.chronicle.puzzle.crisis_in(generation)
@@ -19,5 +21,20 @@ pub view Notice(generation: Generation) {
         <p class="story">{crisis.story}</p>
       </div>
     }
+    if generation == 1 { <p class="news">{game.chronicle.preface}</p> }
+    if press.news_of(generation) is some(news) {
+      <News news={news} is_fresh={press.is_inking(generation)}/>
+    }
   </div>
+}
+
+view News(news: Proclamation, is_fresh: Bool) {
+  <p class="news" class.fresh={is_fresh} class.alarming={news.turn == :loses_blue}>
+    match news.verdict {
+      none => {}
+      some(:triumph) => <strong class="stamp">"Triumph! "</strong>
+      some(_) => <strong class="stamp failed">"Disaster! "</strong>
+    }
+    {news.text}
+  </p>
 }

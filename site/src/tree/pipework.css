@@ -10,3 +10,6 @@ path { fill: none; transition: d 0.35s }
 /* Until it's printed, a pipe has only a tint of the ink that's waiting above it. */
 .bore { stroke: color-mix(in srgb, var(--plate, var(--paper)) 40%, var(--paper)); stroke-width: 6.4 }
 .stream { stroke: var(--plate); stroke-width: 6.4 }
+.bends .flowing { stroke-dasharray: 1; animation: flow 0.45s linear }
+
+@keyframes flow { from { stroke-dashoffset: 1 } }

@@ -2,6 +2,7 @@
 import ../rules/plan { Marriage }
 import ../rules/sheet { shown_at }
 import ../state/game
+import ../state/press
 import ./layout { Pipe, pipes_height, sheet_width }
 
 pub view Pipework(marriage: Marriage) {
@@ -21,13 +22,20 @@ pub view Pipework(marriage: Marriage) {
 }
 
 view Length(pipe: Pipe, path: Str) {
-  live parent = shown_at(game.court, game.arranged, game.attempt.printed, pipe.from.place)
+  live parent = shown_at(game.court, game.arranged, press.inked, pipe.from.place)
   live ink = @parent?.plates.at(pipe.from.side)
-  live is_printed = pipe.to.place.generation <= game.attempt.printed
+  live is_printed = pipe.to.place.generation <= press.piped
 
   <g class="pipe ink-{@ink?.name else "unknown"}" class.printed={@is_printed}>
     <path class="wall" d={path}/>
     <path class="bore" d={path}/>
-    if @is_printed { <path class="stream" pathLength="1" d={path}/> }
+    if @is_printed {
+      <path
+        class="stream"
+        class.flowing={pipe.to.place.generation > press.inked}
+        pathLength="1"
+        d={path}
+      />
+    }
   </g>
 }

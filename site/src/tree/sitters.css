@@ -45,7 +45,7 @@ button.frame:hover .sketch { background: var(--white) }
 
 .vacancy :global(svg) { width: 2em; height: 2em }
 .seat[aria-pressed="true"] { box-shadow: 0 0 0 3px var(--paper), 0 0 0 6px var(--purple) }
-.seat[aria-pressed="true"] .vacancy { background: #fbe7a6; color: var(--ink) }
+.seat[aria-pressed="true"] .vacancy { background: var(--pale-gold); color: var(--ink) }
 
 .plaque, .tag {
   position: absolute;
@@ -95,3 +95,39 @@ button.frame:hover .sketch { background: var(--white) }
 }
 
 .dismiss:hover { background: var(--gold) }
+
+/* The roller passes down the row, the children appear behind it, and then the Nose bursts out. */
+.roller {
+  position: absolute;
+  z-index: 2;
+  width: 100%;
+  height: calc(30 * var(--unit));
+  translate: 0 -50%;
+  border: 2px solid;
+  border-radius: 8px;
+  background: linear-gradient(var(--blue) 38%, var(--purple) 0 62%, var(--pink) 0);
+  opacity: 0;
+  pointer-events: none;
+  animation: roll 0.53s linear;
+}
+
+.fresh .sitter:not(.role-spouse) .picture { animation: unroll 0.4s linear }
+.fresh :global(.nose) { transform-origin: 86px 80px; animation: burst 0.45s 0.35s backwards }
+.fresh :global(.splinters) { transform-origin: 125px 85px; animation: burst 0.35s 0.45s backwards }
+
+@keyframes roll {
+  from { top: 0; opacity: 1 }
+  85% { opacity: 1 }
+  to { top: 100% }
+}
+
+@keyframes unroll {
+  from { clip-path: inset(0 -60% 100%) }
+  to { clip-path: inset(0 -60%) }
+}
+
+@keyframes burst {
+  from { scale: 0 }
+  50% { scale: 1.35 0.9 }
+  75% { scale: 0.92 1.06 }
+}

@@ -11,10 +11,14 @@ import ../rules/sheet { shown_at }
 import ../rules/words
 import ../state/game
 import ../state/planning
+import ../state/press
 import ./layout { sheet_width }
 
 pub view Sitters(generation: Generation) {
-  <div class="sitters">
+  live is_fresh = press.is_inking(generation)
+
+  <div class="sitters" class.fresh={@is_fresh}>
+    if @is_fresh { <div class="roller"></div> }
     <Sitter place={Place { generation, role: :born(:elder) }}/>
     if generation > 1 {
       <Sitter place={Place { generation, role: :born(:younger) }}/>
@@ -24,7 +28,7 @@ pub view Sitters(generation: Generation) {
 }
 
 view Sitter(place: Place) {
-  live person = shown_at(game.court, game.arranged, game.attempt.printed, place)
+  live person = shown_at(game.court, game.arranged, press.inked, place)
   live across = 100.0 * F64(layout.center(game.arranged, place)) / F64(sheet_width)
   live role = if place.role is :born(birth) { birth.name } else { "spouse" }
 

@@ -7,5 +7,5 @@
     "notice drops" 1fr
     "notice bends" auto
     / var(--margin) minmax(0, 1fr);
-  scroll-margin: 1.5rem 0 18vh;
+  scroll-margin: 4.5rem 0 18vh;
 }

@@ -1,0 +1,79 @@
+// The chronicler, who proclaims while the press runs, and otherwise says what to do next.
+import ../art/costumes
+import ../art/portrait { Figure }
+import ../art/shapes { Shapes, disc, shape }
+import ../rules/faces { Airs, Face, Looks }
+import ../rules/history { Crisis }
+import ../rules/words { numeral }
+import ../state/game
+import ../state/planning
+import ../state/press
+
+const face = Face {
+  looks: Looks { hair_color: :white, eye: :spectacled, chin: :receding },
+  airs: Airs { hair: :spikes, skin: :tan, mouth: :grin },
+}
+
+const scroll = [
+  shape(:white, "M80 124 H112 L106 156 H74Z"),
+  shape(:line, "M84 134 h20 M83 140 h20 M82 146 h13"),
+  disc(:gold, 112, 125, 4),
+]
+
+pub view Chronicler() {
+  <div class="chronicler" class.proclaiming={press.is_running}>
+    <svg viewBox="10 14 110 139" role="img" aria-label="The chronicler">
+      <Figure face={face} costume={costumes.married(:tudor, :left)} is_snub={true}/>
+      <Shapes shapes={scroll}/>
+    </svg>
+    <p class="speech" role="status">{speech()}</p>
+  </div>
+}
+
+fn speech() -> Text {
+  if press.is_running { return cry() }
+  if game.is_won {
+    return "Hear ye! The chronicle is fulfilled, in every particular!"
+  }
+
+  if first_disaster() is some(crisis) {
+    return "History is displeased with generation {numeral(crisis.generation)}. {remedy(crisis)}"
+  }
+
+  marriage = planning.current
+    else return "All are wed! Follow the blue down the pipes, choose each heir, and pull the lever."
+  if game.arranged.spouse(marriage) is some(spouse) {
+    return "Choose a suitor to take {spouse.title()}'s place."
+  }
+
+  if marriage == 1 {
+    return "Hear ye! The Founder requires a spouse. Kindly choose a suitor."
+  }
+
+  "Which child gets the blue? Pick the heir of generation {numeral(marriage)}, and then a suitor."
+}
+
+fn cry() -> Text {
+  news = press.news_of(press.inked) else return "Hear ye! Stand clear of the press!"
+  match news.verdict {
+    none => news.text
+    some(:triumph) => "Triumph! {news.text}"
+    some(_) => "Disaster! {news.text}"
+  }
+}
+
+fn first_disaster() -> Crisis? {
+  game.chronicle.puzzle.crises.first_where(
+    crisis => press.news_of(crisis.generation)?.verdict is some(:disaster | :wrong_child)
+  )
+}
+
+fn remedy(crisis: Crisis) -> Text {
+  for generation in 2..=crisis.generation {
+    if press.news_of(generation)?.turn == some(:loses_blue) {
+      return "The blue left the line in generation {numeral(generation)}."
+    }
+  }
+
+  "Change a marriage above it, and pull again."
+}

@@ -1,0 +1,91 @@
+import test_tabs { BrowserTab, css, open_tab, wait }
+import ./playing { arrange_the_coronation, choose, ink_of, noses, plates, print_at_once, speech }
+
+with test_tabs
+
+fn drawing(tab: BrowserTab, selector: Str) -> Text {
+  tab.attribute(css("{selector} > path:first-child"), "d") else panic("it isn't drawn")
+}
+
+test "the lever does nothing until the founder is married" {
+  tab = open_tab("/")
+  choose(tab, ["Marriage 2", "Lady Rue"])
+  expect tab.is_disabled("Pull the lever")
+  choose(tab, ["Marriage 1", "Lord Huff"])
+  expect tab.texts(css(".lever small")) == ["Prints down to generation III"]
+}
+
+test "the dynasty prints downward, and the Nose comes and goes as history requires" {
+  tab = open_tab("/")
+  arrange_the_coronation(tab)
+  expect noses(tab) == "N..........."
+  tab.click("Pull the lever")
+  wait(3s)
+  expect noses(tab) == "Nss........." and tab.count(css(".stamp, .verdict")) == 0
+  wait(1s)
+  expect speech(tab).starts_with("Triumph! Smoke, smelled through nine floors")
+  wait(30s)
+  expect noses(tab) == "NssNNssNsNsN"
+  expect tab.texts(css(".verdict")) == ["✓", "✓", "✓"]
+  expect tab.texts(css("#generation-5 .news")) == ["The Nose continues! Darcy is roosted on."]
+  expect tab.texts(css("#generation-6 .news")) == ["The Nose vanishes. Noel sleeps face down."]
+  expect speech(tab).contains("fulfilled")
+  expect drawing(tab, "#generation-12 .sitter .nose") == drawing(tab, "#generation-1 .nose")
+}
+
+test "children are drawn with the plates and the features of both parents" {
+  tab = open_tab("/")
+  tab.click("Lord Dimsey")
+  print_at_once(tab)
+  (father, mother) = ("#generation-1 .role-spouse", "#generation-1 .role-elder")
+  (elder, younger) = ("#generation-2 .role-elder", "#generation-2 .role-younger")
+  expect plates(tab, elder) == "blank blue" and plates(tab, younger) == "pink pink"
+  expect [1, 2, 3, 4].map(n => ink_of(tab, "#generation-1 .bends .printed:nth-child({n})"))
+    == ["blank", "blue", "pink", "pink"]
+  for part in [".eye", ".chin"] {
+    expect drawing(tab, "{elder} {part}") == drawing(tab, "{father} {part}")
+    expect drawing(tab, "{younger} {part}") == drawing(tab, "{mother} {part}")
+    expect drawing(tab, "{younger} {part}") != drawing(tab, "{father} {part}")
+  }
+
+  for part in [".hair", ".mouth"] {
+    expect drawing(tab, "{elder} {part}") == drawing(tab, "{mother} {part}")
+    expect drawing(tab, "{younger} {part}") == drawing(tab, "{father} {part}")
+    expect drawing(tab, "{younger} {part}") != drawing(tab, "{mother} {part}")
+  }
+}
+
+test "passing over the child with the blue is a disaster, and the chronicler says where" {
+  tab = open_tab("/")
+  choose(tab, ["Lord Crumb", "Lady Lark", "Lord Gannet"])
+  print_at_once(tab)
+  expect noses(tab) == "Nsss........" and tab.count(css("#generation-3 .spare .nose")) == 1
+  expect tab.texts(css("#generation-3 .news"))
+    == ["The only blue goes abroad with Pip the Younger, never to return."]
+  expect tab.has_text(css("#generation-4 .news"), "The palace is now a meadow.")
+  expect tab.texts(css(".verdict")) == ["✗"]
+  expect speech(tab)
+    == "History is displeased with generation IV. The blue left the line in generation III."
+  tab.click("Younger is heir 3")
+  expect noses(tab) == "NsN........." and tab.count(css(".stamp")) == 0
+  print_at_once(tab)
+  expect noses(tab) == "NsNN........"
+}
+
+test "changing a marriage stops the press, and nothing stale is printed afterward" {
+  tab = open_tab("/")
+  arrange_the_coronation(tab)
+  tab.click("Pull the lever")
+  wait(4s)
+  tab.click("Send away Lord Crumb")
+  expect tab.is_visible("Pull the lever")
+  wait(30s)
+  expect noses(tab) == "Ns.........."
+}
+
+test "a double click on the lever doesn't skip the show" {
+  tab = open_tab("/")
+  tab.click("Lady Rue")
+  tab.double_click(css(".lever"))
+  expect tab.is_visible("Skip ahead")
+}

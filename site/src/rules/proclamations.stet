@@ -1,0 +1,84 @@
+// What the chronicler says as each generation is printed.
+import ./dynasty { Place, heir_birth, heirs }
+import ./history { Crisis, Puzzle, Verdict }
+import ./people { Person }
+import ./plan { Generation, Plan }
+import ./plates { Birth }
+import ./words
+
+// How an heir compares with the one before.
+pub type Turn = continues | vanishes | hides | returns | loses_blue | no_blue
+
+pub data Proclamation { turn: Turn, verdict: Verdict?, text: Text }
+
+// It's none for the founder, and for a generation that the line doesn't reach.
+pub fn proclaim(puzzle: Puzzle, plan: Plan, generation: Generation) -> Proclamation? {
+  line = heirs(puzzle.court, plan)
+  turn = turn_between(try line.get(generation - 2), try line.get(generation - 1))
+  birth = heir_birth(plan, generation)
+  news = gossip(turn, plan, generation, birth)
+  crisis = puzzle.crisis_in(generation) else return Proclamation { turn, verdict: none, text: news }
+  verdict = try puzzle.verdict(plan, crisis)
+  text = outcome(crisis, verdict, birth)
+  Proclamation { turn, verdict, text: if turn == :loses_blue { "{text} {news}" } else { text } }
+}
+
+fn turn_between(parent: Person, heir: Person) -> Turn {
+  if not parent.plates.has(:blue) { return :no_blue }
+  if not heir.plates.has(:blue) { return :loses_blue }
+  match (parent.has_nose(), heir.has_nose()) {
+    (true, true) => :continues
+    (true, false) => :vanishes
+    (false, false) => :hides
+    (false, true) => :returns
+  }
+}
+
+fn outcome(crisis: Crisis, verdict: Verdict, birth: Birth) -> Text {
+  match verdict {
+    :triumph => crisis.triumph
+    :disaster => crisis.disaster
+    :wrong_child => "The right Nose, on the wrong child! History sent for the {birth.other().name}."
+  }
+}
+
+const pastimes: List<Text> = [
+  "takes up the lute",
+  "drinks from narrow glasses",
+  "keeps bees",
+  "reads with the book quite close",
+  "sleeps face down",
+  "stands near walls",
+  "collects spoons",
+  "writes a very long poem",
+  "learns the waltz",
+  "is often taken for someone else",
+  "presses ferns",
+]
+
+const feats: List<Text> = [
+  "has the doors widened",
+  "is steered by the wind",
+  "can smell next Tuesday",
+  "is roosted on",
+  "snuffs candles in other rooms",
+  "gives shelter in the rain",
+  "sneezes, and a windmill turns",
+  "is marked on sea charts",
+  "bows, and plows a furrow",
+  "needs a second railway ticket",
+  "is photographed in installments",
+]
+
+fn gossip(turn: Turn, plan: Plan, generation: Generation, birth: Birth) -> Text {
+  heir = words.given_name(generation, birth)
+  spare = words.name(plan, Place { generation, role: :born(birth.other()) })
+  match turn {
+    :continues => "The Nose continues! {heir} {feats[generation - 2]}."
+    :returns => "The Nose returns! {heir} {feats[generation - 2]}."
+    :vanishes => "The Nose vanishes. {heir} {pastimes[generation - 2]}."
+    :hides => "The blue bides its time. {heir} {pastimes[generation - 2]}."
+    :loses_blue => "The only blue goes abroad with {spare}, never to return."
+    :no_blue => "No blue, and no Nose. {heir} {pastimes[generation - 2]}."
+  }
+}

@@ -1,0 +1,64 @@
+// The run of the press. A pull changes the sheet at once, and the run only unveils it, so the run
+// can be cut short at any moment without leaving anything half done.
+import ../rules/plan { Generation }
+import ../rules/proclamations { Proclamation, proclaim }
+import ./game
+import ./scrolling
+
+// These two match the animations in the tree's style sheets.
+const piping_time = 450ms
+const inking_time = 850ms
+
+const reading_time = 3200ms
+
+// The ink runs down the pipes to a generation, and then its portraits are inked.
+data Progress { piped: Generation, inked: Generation }
+
+var progress: Progress? = none
+
+pub live is_running = @progress is not none
+pub live piped: Generation = min(@progress?.piped else game.attempt.printed, game.attempt.printed)
+pub live inked: Generation = min(@progress?.inked else @piped, @piped)
+
+pub fn is_inking(generation: Generation) -> Bool {
+  @progress == Progress { piped: generation, inked: generation }
+}
+
+pub fn news_of(generation: Generation) -> Proclamation? {
+  if generation > @inked { return none }
+  proclaim(game.chronicle.puzzle, game.arranged, generation)
+}
+
+// If there's nothing new to print, the press runs again from the top.
+pub fn pull() {
+  before = game.attempt.printed
+  game.pull()
+  run(if before == game.attempt.printed { 1 } else { before })
+}
+
+pub fn skip_to_end() {
+  halt()
+  scrolling.show_generation(@inked)
+}
+
+pub fn halt() {
+  run.stop()
+  @progress = none
+}
+
+action run(from: Generation) {
+  restart if running
+
+  for generation in from + 1..=game.attempt.printed {
+    @progress = Progress { piped: generation, inked: generation - 1 }
+    scrolling.show_generation(generation)
+
+    // The first row may be a long scroll away.
+    await sleep(if generation == from + 1 { piping_time * 2 } else { piping_time })
+    @progress = Progress { piped: generation, inked: generation }
+    await sleep(inking_time)
+    if game.chronicle.puzzle.crisis_in(generation) is not none { await sleep(reading_time) }
+  }
+
+  @progress = none
+}
