@@ -3,10 +3,11 @@ import ./desk/chronicler { Chronicler }
 import ./desk/lever { Lever }
 import ./desk/suitors { Suitors }
 import ./desk/timeline { Timeline }
+import ./state/topic
 import ./tree/tree { Tree }
 
 view Page() {
-  <div class="page light">
+  <div class="page light" on.keydown.escape={topic.clear()}>
     <main>
       <h1>"The Nose Shall Continue"</h1>
       <Timeline/>

@@ -1,5 +1,5 @@
 import test_tabs { css, open_tab }
-import ./playing { choose, plates, spouses }
+import ./playing { arrange_the_coronation, choose, plates, speech, spouses }
 
 with test_tabs
 
@@ -53,4 +53,13 @@ test "either child can be made the heir" {
   expect tab.texts(css("#generation-3 .heir .plaque")) == ["Elder"]
   tab.click("Younger is heir 3")
   expect tab.texts(css("#generation-3 .heir .plaque")) == ["Younger"]
+}
+
+test "the suitor who's left over replaces nobody until a place is picked" {
+  tab = open_tab("/")
+  arrange_the_coronation(tab)
+  tab.click("Lord Huff")
+  expect not spouses(tab).has("Lord Huff") and speech(tab).starts_with("Every heir is married.")
+  choose(tab, ["Marriage 5", "Lord Huff"])
+  expect spouses(tab)[4] == "Lord Huff"
 }

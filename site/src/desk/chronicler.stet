@@ -8,6 +8,7 @@ import ../rules/words { numeral }
 import ../state/game
 import ../state/planning
 import ../state/press
+import ../state/topic { Topic }
 
 const face = Face {
   looks: Looks { hair_color: :white, eye: :spectacled, chin: :receding },
@@ -32,6 +33,7 @@ pub view Chronicler() {
 
 fn speech() -> Text {
   if press.is_running { return cry() }
+  if topic.current is some(asked) { return answer(asked) }
   if game.is_won {
     return "Hear ye! The chronicle is fulfilled, in every particular!"
   }
@@ -51,6 +53,14 @@ fn speech() -> Text {
   }
 
   "Which child gets the blue? Pick the heir of generation {numeral(marriage)}, and then a suitor."
+}
+
+fn answer(asked: Topic) -> Text {
+  match asked {
+    :remark(text) => text
+    :plate(slot) =>
+      words.provenance(game.arranged, slot, press.shown(slot.place)?.plates.at(slot.side))
+  }
 }
 
 fn cry() -> Text {

@@ -3,7 +3,8 @@ import ./dynasty { Place }
 import ./history { Need }
 import ./people { Person }
 import ./plan { Generation, Plan }
-import ./plates { Birth }
+import ./plates { Birth, Ink }
+import ./tracing { Slot, trail }
 
 const numerals: List<Text> = [
   "I", "II", "III", "IV", "V", "VI", "VII", "VIII", "IX", "X", "XI", "XII",
@@ -49,5 +50,28 @@ pub fn demand(need: Need) -> Text {
     :nose => "Nose required"
     :no_nose => "Nose forbidden"
     :nose_on(birth) => "Nose on the {birth.name}"
+  }
+}
+
+// `ink` is none for a plate that's still in pencil.
+pub fn provenance(plan: Plan, slot: Slot, ink: Ink?) -> Text {
+  hands = trail(plan, slot)
+  origin = hands[hands.size - 1].place
+  when = "generation {numeral(origin.generation)}"
+  if origin.role == :spouse and plan.spouse(origin.generation) is none {
+    return "This plate will come from whoever marries into {when}."
+  }
+
+  plate = if ink is some(it) { "{it.name} plate" } else { "plate" }
+  arrival = "This {plate} came in with {name(plan, origin)} in {when}"
+  if hands.size == 1 { return "{arrival}." }
+  "{arrival}, and is handed down {times(hands.size - 1)} to {name(plan, slot.place)}."
+}
+
+fn times(count: Int) -> Text {
+  match count {
+    1 => "once"
+    2 => "twice"
+    else => "{count} times"
   }
 }

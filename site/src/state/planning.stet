@@ -5,16 +5,27 @@ import ../rules/plates { Birth }
 import ./game
 import ./press
 import ./scrolling
+import ./topic
 
 var picked: Marriage? = none
 
 // Where the next suitor who's chosen will go.
 pub live current: Marriage? = if @picked is none { game.arranged.next_vacancy(1) } else { @picked }
 
-pub fn pick(marriage: Marriage) { @picked = marriage }
+pub fn pick(marriage: Marriage) {
+  topic.clear()
+  @picked = marriage
+}
 
 pub fn choose(suitor: Suitor) {
-  marry(@current else return, suitor)
+  marriage = @current else {
+    topic.remark(
+      "Every heir is married. Pick a spouse on the sheet, and {suitor.title()} can take that place."
+    )
+    return
+  }
+
+  marry(marriage, suitor)
   if @current is some(next) { scrolling.show_generation(next) }
 }
 
@@ -38,5 +49,6 @@ fn change(make_change: fn(edit Plan)) {
   make_change(edit plan)
   if plan == game.arranged { return }
   press.halt()
+  topic.clear()
   game.revise(plan)
 }

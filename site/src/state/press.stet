@@ -1,9 +1,13 @@
 // The run of the press. A pull changes the sheet at once, and the run only unveils it, so the run
 // can be cut short at any moment without leaving anything half done.
+import ../rules/dynasty { Place }
+import ../rules/people { Person }
 import ../rules/plan { Generation }
 import ../rules/proclamations { Proclamation, proclaim }
+import ../rules/sheet { shown_at }
 import ./game
 import ./scrolling
+import ./topic
 
 // These two match the animations in the tree's style sheets.
 const piping_time = 450ms
@@ -24,6 +28,8 @@ pub fn is_inking(generation: Generation) -> Bool {
   @progress == Progress { piped: generation, inked: generation }
 }
 
+pub fn shown(place: Place) -> Person? { shown_at(game.court, game.arranged, @inked, place) }
+
 pub fn news_of(generation: Generation) -> Proclamation? {
   if generation > @inked { return none }
   proclaim(game.chronicle.puzzle, game.arranged, generation)
@@ -32,6 +38,7 @@ pub fn news_of(generation: Generation) -> Proclamation? {
 // If there's nothing new to print, the press runs again from the top.
 pub fn pull() {
   before = game.attempt.printed
+  topic.clear()
   game.pull()
   run(if before == game.attempt.printed { 1 } else { before })
 }

@@ -5,7 +5,8 @@ svg { display: block; width: 100%; overflow: visible }
 
 path { fill: none; transition: d 0.35s }
 .wall { stroke: var(--pencil); stroke-width: 9 }
-.printed .wall { stroke: var(--ink) }
+.halo { stroke: var(--gold); stroke-width: 21 }
+.printed .wall, .traced .wall { stroke: var(--ink) }
 
 /* Until it's printed, a pipe has only a tint of the ink that's waiting above it. */
 .bore { stroke: color-mix(in srgb, var(--plate, var(--paper)) 40%, var(--paper)); stroke-width: 6.4 }

@@ -1,8 +1,8 @@
 // The pipes that carry a couple's four plates down to their children.
 import ../rules/plan { Marriage }
-import ../rules/sheet { shown_at }
 import ../state/game
 import ../state/press
+import ../state/topic
 import ./layout { Pipe, pipes_height, sheet_width }
 
 pub view Pipework(marriage: Marriage) {
@@ -22,11 +22,16 @@ pub view Pipework(marriage: Marriage) {
 }
 
 view Length(pipe: Pipe, path: Str) {
-  live parent = shown_at(game.court, game.arranged, press.inked, pipe.from.place)
-  live ink = @parent?.plates.at(pipe.from.side)
+  live ink = press.shown(pipe.from.place)?.plates.at(pipe.from.side)
   live is_printed = pipe.to.place.generation <= press.piped
+  live is_traced = topic.traced.has(pipe.to)
 
-  <g class="pipe ink-{@ink?.name else "unknown"}" class.printed={@is_printed}>
+  <g
+    class="pipe ink-{@ink?.name else "unknown"}"
+    class.printed={@is_printed}
+    class.traced={@is_traced}
+  >
+    if @is_traced { <path class="halo" d={path}/> }
     <path class="wall" d={path}/>
     <path class="bore" d={path}/>
     if @is_printed {

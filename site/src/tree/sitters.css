@@ -79,7 +79,6 @@ button.frame:hover .sketch { background: var(--white) }
 .heir .tag, .spare:hover .tag { background: var(--ink); border-color: var(--ink); color: var(--white) }
 
 .plates { display: flex; justify-content: center; margin-top: calc(20 * var(--unit)) }
-.holder { width: calc(64 * var(--unit)); padding: 0 calc(12 * var(--unit)) }
 
 .dismiss {
   position: absolute;

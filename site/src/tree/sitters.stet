@@ -1,17 +1,17 @@
 // The three places in a generation: two children, and the heir's spouse.
 import icons { Icon }
 import ../art/costumes { Costume }
-import ../art/plate { Plate }
 import ../art/portrait { Portrait }
 import ../rules/dynasty { Place, heir_birth }
 import ../rules/people { Person }
 import ../rules/plan { Generation, Marriage, Plan, generations }
 import ../rules/plates { Birth, Side }
-import ../rules/sheet { shown_at }
+import ../rules/tracing { Slot }
 import ../rules/words
 import ../state/game
 import ../state/planning
 import ../state/press
+import ./holder { Holder }
 import ./layout { sheet_width }
 
 pub view Sitters(generation: Generation) {
@@ -28,7 +28,7 @@ pub view Sitters(generation: Generation) {
 }
 
 view Sitter(place: Place) {
-  live person = shown_at(game.court, game.arranged, press.inked, place)
+  live person = press.shown(place)
   live across = 100.0 * F64(layout.center(game.arranged, place)) / F64(sheet_width)
   live role = if place.role is :born(birth) { birth.name } else { "spouse" }
 
@@ -49,7 +49,7 @@ view Sitter(place: Place) {
     }
     <div class="plates">
       for side in Side.all {
-        <span class="holder"><Plate ink={@person?.plates.at(side)}/></span>
+        <Holder slot={Slot { place, side }} ink={@person?.plates.at(side)}/>
       }
     </div>
   </div>

@@ -1,0 +1,37 @@
+import test_tabs { css, open_tab }
+import ./playing { arrange_the_coronation, choose, print_at_once, speech }
+
+with test_tabs
+
+test "the last blue is traced through twelve hands to the founder" {
+  tab = open_tab("/")
+  arrange_the_coronation(tab)
+  print_at_once(tab)
+  tab.click("Trace Alexis the Elder's right plate")
+  expect speech(tab)
+    == "This blue plate came in with the Founder in generation I, and is handed down 11 times to Alexis the Elder."
+  expect tab.count(css(".holder.traced")) == 12 and tab.count(css(".holder.traced .ink-blue")) == 12
+  expect tab.count(css(".bends .traced")) == 11 and tab.count(css(".bends .traced.ink-blue")) == 11
+  tab.press("escape")
+  expect tab.count(css(".traced")) == 0
+}
+
+test "a plate that's in pencil is traced without giving away its ink" {
+  tab = open_tab("/")
+  choose(tab, ["Lord Gannet", "Lady Lark", "Trace Jules the Elder's left plate"])
+  expect speech(tab)
+    == "This plate came in with Lord Gannet in generation I, and is handed down twice to Jules the Elder."
+  tab.click("Trace Lady Lark's right plate")
+  expect speech(tab) == "This pink plate came in with Lady Lark in generation II."
+  tab.click("Trace Ellis the Elder's right plate")
+  expect speech(tab) == "This plate will come from whoever marries into generation III."
+}
+
+test "a trail is put away by a second press, or by a change to the plan" {
+  tab = open_tab("/")
+  plate = "Trace Robin the Elder's left plate"
+  choose(tab, [plate, plate])
+  expect tab.count(css(".traced")) == 0
+  choose(tab, [plate, "Lord Huff"])
+  expect tab.count(css(".traced")) == 0
+}
