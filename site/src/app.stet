@@ -1,13 +1,33 @@
+import widgets/dialog
+import widgets/shortcuts
 import widgets/tooltips
 import ./desk/chronicler { Chronicler }
 import ./desk/lever { Lever }
 import ./desk/suitors { Suitors }
 import ./desk/timeline { Timeline }
+import ./desk/tools { Tools }
+import ./state/planning
 import ./state/topic
 import ./tree/tree { Tree }
 
+type Shortcut = undo | put_away
+
+const commands = [
+  shortcuts.Command { id: Shortcut.undo, label: "Undo", keys: "mod+z" },
+  shortcuts.Command { id: Shortcut.put_away, label: "Put a trail away", keys: "escape" },
+]
+
+var listener = shortcuts.Listener()
+
+fn press_key(event: KeyEvent) {
+  match (@listener.press(event, commands) else return) {
+    :undo => planning.undo()
+    :put_away => topic.clear()
+  }
+}
+
 view Page() {
-  <div class="page light" on.keydown.escape={topic.clear()}>
+  <div class="page light" on.keydown={press_key(event)}>
     <main>
       <h1>"The Nose Shall Continue"</h1>
       <Timeline/>
@@ -15,9 +35,11 @@ view Page() {
     </main>
     <aside class="desk" aria-label="The printer's desk">
       <Suitors/>
+      <Tools/>
       <Chronicler/>
       <Lever/>
     </aside>
+    <dialog.ConfirmDialog/>
     <tooltips.Tooltips/>
   </div>
 }

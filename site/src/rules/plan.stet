@@ -58,6 +58,14 @@ pub fn Plan.next_vacancy(self, from: Marriage) -> Marriage? {
   Marriage.of(@reach())
 }
 
+pub fn Plan.first_difference(self, other: Plan) -> Marriage? {
+  for i in 0..marriages {
+    if @matches[i] != other.matches[i] { return i + 1 }
+  }
+
+  none
+}
+
 // A suitor who is already married changes places with whoever was here.
 pub fn Plan.marry(edit self, marriage: Marriage, suitor: Suitor) {
   claim @spouse(marriage) == suitor

@@ -8,13 +8,14 @@ pub type Sheet {
   pub readonly plan: Plan,
   pub readonly printed: Generation,
   pub readonly pulls: Size,
+  pub readonly hints: Size,
 }
   // Nobody is printed without both parents.
   claim @printed <= @plan.reach()
 
 pub Sheet is Json
 
-pub fn Sheet.new() -> Sheet { Sheet { plan: Plan(), printed: 1, pulls: 0 } }
+pub fn Sheet.new() -> Sheet { Sheet { plan: Plan(), printed: 1, pulls: 0, hints: 0 } }
 
 // Prints as far as the marriages go. A pull that has nothing new to print isn't counted.
 pub fn Sheet.pull(edit self) {
@@ -24,6 +25,8 @@ pub fn Sheet.pull(edit self) {
   if @plan.reach() > @printed { @pulls += 1 }
   @printed = @plan.reach()
 }
+
+pub fn Sheet.count_hint(edit self) { @hints += 1 }
 
 // Takes a new plan, and puts back into pencil whoever now has a different ancestor.
 pub fn Sheet.revise(edit self, plan: Plan) {

@@ -2,7 +2,7 @@
 import ./dynasty { child_of }
 import ./history { Puzzle, judge }
 import ./people { Person, Suitor, founder }
-import ./plan { Marriage, Plan, marriages }
+import ./plan { Marriage, Plan }
 import ./plates { Birth, Plates }
 
 pub data Advice { marriage: Marriage, spouse: Suitor, successor: Birth }
@@ -25,16 +25,12 @@ pub fn solve(puzzle: Puzzle, wishes: Plan) -> Plan? {
 // Sets right the first marriage that's empty, or from which there's no way to win.
 pub fn advise(puzzle: Puzzle, plan: Plan) -> Advice? {
   solution = try solve(puzzle, plan)
-  for marriage in 1..=marriages {
-    if solution.matches[marriage - 1] == plan.matches[marriage - 1] { continue }
-    return Advice {
-      marriage,
-      spouse: try solution.spouse(marriage),
-      successor: solution.successor(marriage),
-    }
+  marriage = try plan.first_difference(solution)
+  Advice {
+    marriage,
+    spouse: try solution.spouse(marriage),
+    successor: solution.successor(marriage),
   }
-
-  none
 }
 
 type Search {

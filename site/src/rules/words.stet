@@ -4,6 +4,7 @@ import ./history { Need }
 import ./people { Person }
 import ./plan { Generation, Plan }
 import ./plates { Birth, Ink }
+import ./solver { Advice }
 import ./tracing { Slot, trail }
 
 const numerals: List<Text> = [
@@ -74,4 +75,14 @@ fn times(count: Int) -> Text {
     2 => "twice"
     else => "{count} times"
   }
+}
+
+pub fn explain(advice: Advice, plan: Plan) -> Text {
+  child = "{advice.successor.name} child"
+  if plan.spouse(advice.marriage) == advice.spouse {
+    return "The {child} had better be the heir of generation {numeral(advice.marriage + 1)}."
+  }
+
+  "{advice.spouse.title()} marries into generation {numeral(advice.marriage)}, "
+    + "and their {child} carries on."
 }

@@ -2,6 +2,8 @@
 import ../rules/people { Suitor }
 import ../rules/plan { Marriage, Plan }
 import ../rules/plates { Birth }
+import ../rules/solver { advise }
+import ../rules/words
 import ./game
 import ./press
 import ./scrolling
@@ -42,6 +44,41 @@ pub fn dismiss(marriage: Marriage) {
 
 pub fn choose_successor(marriage: Marriage, birth: Birth) {
   change(plan => plan.choose_successor(marriage, birth))
+}
+
+pub fn take_hint() {
+  put_everything_down()
+  advice = advise(game.chronicle.puzzle, game.arranged) else {
+    topic.remark("I wouldn't change a thing.")
+    return
+  }
+
+  explanation = words.explain(advice, game.arranged)
+  change(plan => advice.apply(edit plan))
+  game.count_hint()
+  topic.remark("Allow me. {explanation}")
+  scrolling.show_generation(advice.marriage)
+}
+
+pub fn undo() {
+  before = copy game.arranged
+  put_everything_down()
+  game.take_back()
+  if before.first_difference(game.arranged) is some(marriage) {
+    scrolling.show_generation(marriage)
+  }
+}
+
+pub fn start_over() {
+  put_everything_down()
+  game.start_over()
+  scrolling.show_generation(1)
+}
+
+fn put_everything_down() {
+  press.halt()
+  topic.clear()
+  @picked = none
 }
 
 fn change(make_change: fn(edit Plan)) {

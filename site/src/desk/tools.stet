@@ -1,0 +1,32 @@
+import icons { Icon }
+import widgets/dialog
+import ../rules/sheet { Sheet }
+import ../state/game
+import ../state/planning
+
+pub view Tools() {
+  <div class="tools">
+    <button class="tool" disabled={not game.can_undo} on.click={planning.undo()}>
+      <Icon name={icons.undo_2}/><span>"Undo"</span>
+    </button>
+    <button class="tool" on.click={if event.click_count <= 1 { planning.take_hint() }}>
+      <Icon name={icons.feather}/><span>"Hint"</span>
+    </button>
+    <button class="tool" disabled={game.attempt == Sheet()} on.click={await start_over()}>
+      <Icon name={icons.eraser}/><span>"Start over"</span>
+    </button>
+  </div>
+}
+
+fn start_over() {
+  detail =
+    "Every marriage in this chronicle is called off, and its pulls and hints go back to none."
+  if await dialog.confirm(
+    "Tear up this sheet?",
+    detail: detail,
+    accept: "Tear it up",
+    is_destructive: true,
+  ) {
+    planning.start_over()
+  }
+}

@@ -1,0 +1,43 @@
+import test_tabs { css, open_tab }
+import ./playing { arrange_the_coronation, choose, noses, print_at_once, speech, spouses }
+
+with test_tabs
+
+test "Undo takes back one change at a time, and skips presses that changed nothing" {
+  tab = open_tab("/")
+  choose(tab, ["Lord Fopp", "Younger is heir 2", "Younger is heir 2", "Lady Rue", "Undo"])
+  expect spouses(tab) == ["Lord Fopp"] and tab.attribute("Marriage 2", "aria-pressed") == "true"
+  tab.press("ctrl+z")
+  expect tab.texts(css("#generation-2 .heir .plaque")) == ["Elder"]
+  tab.click("Undo")
+  expect spouses(tab).is_empty() and tab.is_disabled("Undo")
+}
+
+test "a hint mends the first mistake, and leaves a sound plan alone" {
+  tab = open_tab("/")
+  arrange_the_coronation(tab)
+  arranged = spouses(tab)
+  choose(tab, ["Elder is heir 8", "Hint"])
+  expect speech(tab) == "Allow me. The younger child had better be the heir of generation VIII."
+  tab.click("Hint")
+  expect speech(tab) == "I wouldn't change a thing." and spouses(tab) == arranged
+  print_at_once(tab)
+  expect noses(tab) == "NssNNssNsNsN"
+}
+
+test "a hint fills an empty place, and says with whom" {
+  tab = open_tab("/")
+  tab.click("Hint")
+  expect speech(tab)
+    == "Allow me. Lord Bunting marries into generation I, and their elder child carries on."
+  expect spouses(tab) == ["Lord Bunting"]
+}
+
+test "starting over asks first, and stops a press that's running" {
+  tab = open_tab("/")
+  choose(tab, ["Lord Fopp", "Lady Rue", "Start over", "Cancel"])
+  expect spouses(tab) == ["Lord Fopp", "Lady Rue"]
+  choose(tab, ["Pull the lever", "Start over", "Tear it up"])
+  expect spouses(tab).is_empty() and noses(tab) == "N..........."
+  expect tab.is_disabled("Undo") and tab.is_disabled("Pull the lever")
+}
