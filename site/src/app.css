@@ -7,6 +7,7 @@
 }
 
 main { position: relative; container-type: inline-size; padding: 0 1.5rem 3rem }
+.chronicle { margin: 0; padding: 0 }
 
 /* The grain lies over the pictures. Small print is lifted above it, to stay legible. */
 main::after {

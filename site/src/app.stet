@@ -1,11 +1,13 @@
 import widgets/dialog
 import widgets/shortcuts
+import widgets/tabs
 import widgets/tooltips
 import ./desk/chronicler { Chronicler }
 import ./desk/lever { Lever }
 import ./desk/suitors { Suitors }
 import ./desk/timeline { Timeline }
 import ./desk/tools { Tools }
+import ./front/masthead { Masthead }
 import ./state/planning
 import ./state/topic
 import ./tree/tree { Tree }
@@ -29,9 +31,11 @@ fn press_key(event: KeyEvent) {
 view Page() {
   <div class="page light" on.keydown={press_key(event)}>
     <main>
-      <h1>"The Nose Shall Continue"</h1>
-      <Timeline/>
-      <Tree/>
+      <Masthead/>
+      <tabs.Panel id="chronicles" class="chronicle">
+        <Timeline/>
+        <Tree/>
+      </tabs.Panel>
     </main>
     <aside class="desk" aria-label="The printer's desk">
       <Suitors/>

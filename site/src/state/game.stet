@@ -1,34 +1,58 @@
 // The chronicle that's open, and the player's sheet for it.
+import storage
 import extra/undo { History }
 import ../chronicles/library { Book }
-import ../rules/plan { Plan, generations }
+import ../rules/plan { Plan }
 import ../rules/sheet { Sheet }
+import ../rules/shelf { Honor, Shelf, honor_for }
 
-pub var book = Book.coronation
-pub var attempt = Sheet()
+live saved = storage.slot("shelf", Shelf {}, on.outside_change: @earlier_plans.clear())
+
+pub var book = Book.from_name(@saved.value.last_opened) else Book.coronation
 var earlier_plans = History<Plan>.new()
 
-pub live can_undo = @earlier_plans.can_undo()
 pub live chronicle = @book.chronicle()
 pub live court = @chronicle.puzzle.court
+pub live attempt = @saved.value.folio(@book.name).sheet
 pub live arranged = @attempt.plan
-pub live is_won = @attempt.printed == generations and @chronicle.puzzle.is_fulfilled_by(@arranged)
+pub live honor = honor_for(@attempt, @chronicle.puzzle)
+pub live is_won = @honor != :unearned
+pub live can_undo = @earlier_plans.can_undo()
+
+pub fn best_honor(of: Book) -> Honor { @saved.value.folio(of.name).best }
+
+pub fn open(chosen: Book) {
+  @earlier_plans.clear()
+  @book = chosen
+  @saved.change(it => it.last_opened = chosen.name)
+}
 
 pub fn revise(plan: Plan) {
   @earlier_plans.record(@arranged)
-  @attempt.revise(plan)
+  change(sheet => sheet.revise(plan))
 }
 
 pub fn take_back() {
   var plan = copy @arranged
-  if @earlier_plans.undo(edit plan) { @attempt.revise(plan) }
+  if @earlier_plans.undo(edit plan) { change(sheet => sheet.revise(plan)) }
 }
 
 pub fn start_over() {
   @earlier_plans.clear()
-  @attempt = Sheet()
+  save(Sheet())
 }
 
-pub fn count_hint() { @attempt.count_hint() }
+pub fn count_hint() { change(sheet => sheet.count_hint()) }
 
-pub fn pull() { @attempt.pull() }
+pub fn pull() { change(sheet => sheet.pull()) }
+
+fn change(make_change: fn(edit Sheet)) {
+  var sheet = copy @attempt
+  make_change(edit sheet)
+  save(sheet)
+}
+
+fn save(sheet: Sheet) {
+  (name, earned) = (@book.name, honor_for(sheet, @chronicle.puzzle))
+  @saved.change(it => it.file(name, sheet, earned))
+}

@@ -1,4 +1,5 @@
 // The changes that a player makes to the plan.
+import ../chronicles/library { Book }
 import ../rules/people { Suitor }
 import ../rules/plan { Marriage, Plan }
 import ../rules/plates { Birth }
@@ -73,6 +74,12 @@ pub fn start_over() {
   put_everything_down()
   game.start_over()
   scrolling.show_generation(1)
+}
+
+pub fn open(book: Book) {
+  if book == game.book { return }
+  put_everything_down()
+  game.open(book)
 }
 
 fn put_everything_down() {
