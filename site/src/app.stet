@@ -7,8 +7,10 @@ import ./desk/lever { Lever }
 import ./desk/suitors { Suitors }
 import ./desk/timeline { Timeline }
 import ./desk/tools { Tools }
+import ./front/colophon { Colophon }
 import ./front/masthead { Masthead }
 import ./state/planning
+import ./state/press
 import ./state/topic
 import ./tree/tree { Tree }
 
@@ -35,6 +37,7 @@ view Page() {
       <tabs.Panel id="chronicles" class="chronicle">
         <Timeline/>
         <Tree/>
+        if press.is_finished { <Colophon/> }
       </tabs.Panel>
     </main>
     <aside class="desk" aria-label="The printer's desk">

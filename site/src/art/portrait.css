@@ -23,12 +23,10 @@
 .hair-ginger { --hair: #f07c2c }
 .hair-white { --hair: #f1f0ea }
 
-.nose, .sign { isolation: isolate; --slip: 0 0 }
+.nose { isolation: isolate; --slip: 0 0 }
 .nose-blue { fill: color-mix(in srgb, var(--blue) 62%, white); translate: -2px -4px }
 .nose-pink { fill: var(--pink); translate: 2px 3px; mix-blend-mode: multiply }
 .shine { fill: none; stroke: var(--white); stroke-width: 2.6; stroke-linecap: round; opacity: 0.8 }
 
 .sign { display: inline-block; width: 2.5em; flex: none; vertical-align: middle }
-.pupil { fill: var(--ink) }
-.plain { fill: var(--white); stroke: var(--ink); stroke-width: 5; stroke-linejoin: round }
-.strike { stroke: var(--red); stroke-width: 10; stroke-linecap: round }
+.strike { fill: none; stroke: var(--ink); stroke-width: 8; stroke-linecap: round }

@@ -1,6 +1,6 @@
 // A sitter in a gilt frame, in front of the inks of their two plates.
 import ../rules/faces { Face }
-import ../rules/people { Person }
+import ../rules/people { Person, founder }
 import ../rules/plates { Side }
 import ./costumes { Costume }
 import ./features
@@ -73,17 +73,14 @@ view Nose() {
   </g>
 }
 
-// The Nose as a small sign. It's struck out where it isn't wanted.
+// The founder's head as a small sign, with a ban in place of the Nose where that isn't wanted.
 pub view NoseSign(is_wanted: Bool) {
-  <svg class="sign" viewBox="22 42 166 88" aria-hidden="true">
-    <ellipse class="plain" cx="60" cy="85" rx="33" ry="38"/>
-    <circle class="pupil" cx="69" cy="74" r="6"/>
+  <svg class="sign" viewBox="16 32 170 102" aria-hidden="true">
+    <Figure face={founder.face} costume={Costume { clothes: [] }} is_snub={not is_wanted}/>
     if is_wanted {
-      <path class="nose-blue" d={nose_outline}/>
-      <path class="nose-pink" d={nose_outline}/>
+      <Nose/>
     } else {
-      <path class="plain" d="{nose_outline}Z"/>
-      <path class="strike" d="M108 120 L164 54 M108 54 L164 120"/>
+      <path class="strike" d="M124 104 L164 64 A28 28 0 0 0 124 104 A28 28 0 0 0 164 64"/>
     }
   </svg>
 }

@@ -38,7 +38,7 @@ fn speech() -> Text {
     return "Hear ye! The chronicle is fulfilled, in every particular!"
   }
 
-  if first_disaster() is some(crisis) {
+  if press.disasters.first() is some(crisis) {
     return "History is displeased with generation {numeral(crisis.generation)}. {remedy(crisis)}"
   }
 
@@ -70,12 +70,6 @@ fn cry() -> Text {
     some(:triumph) => "Triumph! {news.text}"
     some(_) => "Disaster! {news.text}"
   }
-}
-
-fn first_disaster() -> Crisis? {
-  game.chronicle.puzzle.crises.first_where(
-    crisis => press.news_of(crisis.generation)?.verdict is some(:disaster | :wrong_child)
-  )
 }
 
 fn remedy(crisis: Crisis) -> Text {

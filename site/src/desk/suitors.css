@@ -4,9 +4,10 @@ h2 { grid-column: 1 / -1; border-bottom: 1px solid; font-size: 1rem; white-space
 h2 small { font-size: 0.85rem; font-weight: normal; font-style: italic }
 
 .suitor { position: relative; font-size: 0.85rem; text-align: center }
-.likeness { display: block; transition: rotate 0.15s, opacity 0.2s }
+.likeness { display: block; transition: rotate 0.15s }
 .suitor:hover .likeness { rotate: -3deg }
-.married .likeness { opacity: 0.35 }
+.married :global(.portrait) { opacity: 0.35 }
+.married .dowry { opacity: 0.7 }
 
 .dowry {
   position: relative;

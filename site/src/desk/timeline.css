@@ -18,9 +18,11 @@
   gap: 0 0.2em;
   min-width: 0;
   color: var(--faded);
+  font-size: 0.85rem;
   font-weight: bold;
 }
 
+.stop:has(:global(.sign)) { flex-grow: 1.4 }
 .stop + .stop { border-left: 1px solid var(--pencil) }
 .stop.inked { background: var(--pale-gold); color: var(--ink) }
 .stop:hover { background: var(--white) }

@@ -2,7 +2,7 @@
 // can be cut short at any moment without leaving anything half done.
 import ../rules/dynasty { Place }
 import ../rules/people { Person }
-import ../rules/plan { Generation }
+import ../rules/plan { Generation, generations }
 import ../rules/proclamations { Proclamation, proclaim }
 import ../rules/sheet { shown_at }
 import ./game
@@ -23,6 +23,11 @@ var progress: Progress? = none
 pub live is_running = @progress is not none
 pub live piped: Generation = min(@progress?.piped else game.attempt.printed, game.attempt.printed)
 pub live inked: Generation = min(@progress?.inked else @piped, @piped)
+pub live is_finished = @inked == generations and not @is_running
+
+pub live disasters = game.chronicle.puzzle.crises.filter(
+  crisis => news_of(crisis.generation)?.verdict is some(:disaster | :wrong_child)
+)
 
 pub fn is_inking(generation: Generation) -> Bool {
   @progress == Progress { piped: generation, inked: generation }
@@ -45,7 +50,7 @@ pub fn pull() {
 
 pub fn skip_to_end() {
   halt()
-  scrolling.show_generation(@inked)
+  if @is_finished { scrolling.show_colophon() } else { scrolling.show_generation(@inked) }
 }
 
 pub fn halt() {
@@ -68,4 +73,5 @@ action run(from: Generation) {
   }
 
   @progress = none
+  if @is_finished { scrolling.show_colophon() }
 }

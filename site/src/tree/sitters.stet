@@ -145,7 +145,7 @@ pub fn costume(plan: Plan, place: Place) -> Costume {
 }
 
 // A spouse keeps the colors that they wore as a suitor.
-fn seed(plan: Plan, place: Place) -> Int {
+pub fn seed(plan: Plan, place: Place) -> Int {
   match place.role {
     :born(birth) => place.generation + Int(birth)
     :spouse => plan.spouse(place.generation).map(suitor => Int(suitor)) else 0

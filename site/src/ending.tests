@@ -1,0 +1,52 @@
+import test_tabs { css, open_tab, wait }
+import ./playing { arrange_the_coronation, choose, print_at_once, spouses }
+
+with test_tabs
+
+test "a win ends in a gallery of the heirs, and leads on to the next chronicle" {
+  tab = open_tab("/")
+  arrange_the_coronation(tab)
+  tab.click("Pull the lever")
+  expect not tab.is_visible("The chronicle is fulfilled")
+  wait(30s)
+  expect tab.is_visible("The chronicle is fulfilled")
+  expect tab.texts(css(".gallery li:has(.nose)")) == ["I", "IV", "V", "VIII", "X", "XII"]
+  tab.click("Next: The Lean Years")
+  expect spouses(tab).is_empty() and tab.is_visible("The Truffle Famine")
+}
+
+test "the score counts pulls and hints, but not a reprint or a hint that changed nothing" {
+  tab = open_tab("/")
+  arrange_the_coronation(tab)
+  tab.click("Hint")
+  print_at_once(tab)
+  print_at_once(tab)
+  expect tab.texts(css(".score")) == ["Printed in 1 pull, with 0 hints. ★ A flawless edition!"]
+  choose(tab, ["Elder is heir 4", "Hint"])
+  print_at_once(tab)
+  expect tab.has_text(css(".score"), "Printed in 2 pulls, with 1 hint. One pull")
+}
+
+test "a failed dynasty lists just the crises that went wrong" {
+  tab = open_tab("/")
+  arrange_the_coronation(tab)
+
+  // Lord Huff's pink meets the blue in the seventh generation, and the wrong child is crowned.
+  choose(tab, ["Marriage 6", "Lord Huff", "Younger is heir 12"])
+  print_at_once(tab)
+  expect tab.is_visible("History is not satisfied") and tab.count(css(".seal")) == 0
+  expect tab.texts(css(".errata button")) == ["VII. The Wanted Posters", "XII. The Coronation"]
+  expect tab.texts(css(".stamp")) == ["Triumph!", "Disaster!", "Disaster!"]
+}
+
+test "the Nose on the wrong child is a disaster of its own" {
+  tab = open_tab("/")
+  choose(tab, ["The Whole Truth", "Lady Lark", "Lord Bunting"])
+  print_at_once(tab)
+  expect tab.texts(css("#generation-3 .need")) == ["Nose on the younger"]
+  expect tab.has_text(
+    css("#generation-3 .news"),
+    "on the wrong child! History sent for the younger.",
+  )
+  expect tab.texts(css(".verdict")) == ["✓", "✗"]
+}
