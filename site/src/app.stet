@@ -4,11 +4,12 @@ import widgets/tabs
 import widgets/tooltips
 import ./desk/chronicler { Chronicler }
 import ./desk/lever { Lever }
-import ./desk/suitors { Suitors }
+import ./desk/suitors { Carried, Suitors }
 import ./desk/timeline { Timeline }
 import ./desk/tools { Tools }
 import ./front/colophon { Colophon }
 import ./front/masthead { Masthead }
+import ./state/carrying
 import ./state/planning
 import ./state/press
 import ./state/topic
@@ -31,7 +32,11 @@ fn press_key(event: KeyEvent) {
 }
 
 view Page() {
-  <div class="page light" on.keydown={press_key(event)}>
+  <div
+    class="page light"
+    on.keydown={press_key(event)}
+    on.touchmove={if carrying.held is not none { event.prevent_default() }}
+  >
     <main>
       <Masthead/>
       <tabs.Panel id="chronicles" class="chronicle">
@@ -40,12 +45,13 @@ view Page() {
         if press.is_finished { <Colophon/> }
       </tabs.Panel>
     </main>
-    <aside class="desk" aria-label="The printer's desk">
+    <aside id="desk" class="desk" aria-label="The printer's desk">
       <Suitors/>
       <Tools/>
       <Chronicler/>
       <Lever/>
     </aside>
+    <Carried/>
     <dialog.ConfirmDialog/>
     <tooltips.Tooltips/>
   </div>

@@ -30,3 +30,13 @@ h2 small { font-size: 0.85rem; font-weight: normal; font-style: italic }
   font-weight: bold;
   line-height: 2.6;
 }
+
+.carried {
+  position: fixed;
+  z-index: 5;
+  width: 5.5rem;
+  translate: -50% -50%;
+  rotate: -6deg;
+  filter: drop-shadow(4px 5px 0 rgb(41 34 59 / 0.35));
+  pointer-events: none;
+}

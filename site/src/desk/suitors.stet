@@ -6,6 +6,7 @@ import ../rules/people { Suitor }
 import ../rules/plan { generations }
 import ../rules/plates { Side }
 import ../rules/words
+import ../state/carrying
 import ../state/game
 import ../state/planning
 
@@ -36,6 +37,7 @@ view Card(suitor: Suitor) {
     class.married={@marriage is not none}
     aria-label={suitor.title()}
     aria-description="{words.describe(@person)}{@marriage.map(it => ", in marriage {it}") else ""}"
+    on.pointerdown={carrying.begin(suitor, event)}
     on.click={if event.click_count <= 1 { planning.choose(suitor) }}
   >
     <span class="likeness">
@@ -44,6 +46,14 @@ view Card(suitor: Suitor) {
     {suitor.surname}
     if @marriage is some(marriage) { <span class="wed">{words.numeral(marriage)}</span> }
   </button>
+}
+
+pub view Carried() {
+  if carrying.held is some(suitor) {
+    <div class="carried" style.left="{carrying.pointer.x}px" style.top="{carrying.pointer.y}px">
+      <Miniature suitor={suitor}/>
+    </div>
+  }
 }
 
 // Suitors dress for the marriage that's on offer.

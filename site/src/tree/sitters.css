@@ -46,6 +46,7 @@ button.frame:hover .sketch { background: var(--white) }
 .vacancy :global(svg) { width: 2em; height: 2em }
 .seat[aria-pressed="true"] { box-shadow: 0 0 0 3px var(--paper), 0 0 0 6px var(--purple) }
 .seat[aria-pressed="true"] .vacancy { background: var(--pale-gold); color: var(--ink) }
+.frame.seat.aimed-at { box-shadow: 0 0 0 9px var(--green) }
 
 .plaque, .tag {
   position: absolute;

@@ -8,6 +8,7 @@ import ../rules/plan { Generation, Marriage, Plan, generations }
 import ../rules/plates { Birth, Side }
 import ../rules/tracing { Slot }
 import ../rules/words
+import ../state/carrying
 import ../state/game
 import ../state/planning
 import ../state/press
@@ -91,6 +92,8 @@ view Seat(place: Place, person: Person?) {
     aria-label="Marriage {@marriage}"
     aria-pressed={@is_current}
     aria-description={@spouse?.title() else "empty"}
+    class.aimed-at={carrying.target == @marriage}
+    on.pointerdown={if @spouse is some(spouse) { carrying.begin(spouse, event) }}
     on.click={planning.pick(@marriage)}
   >
     if @spouse is some(spouse) {

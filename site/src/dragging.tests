@@ -1,0 +1,41 @@
+import test_tabs { BrowserTab, css, open_tab }
+import ./playing { spouses }
+
+with test_tabs
+
+fn carry(tab: BrowserTab, from: Str, to: Str) {
+  tab.point_at(from, 30, 30)
+  tab.pointer_down()
+  tab.point_at(from, 45, 45)
+  tab.point_at(to, 30, 30)
+}
+
+test "a suitor is dragged into a marriage, on to another, and back to the desk" {
+  set_time_limit(120s)
+  tab = open_tab("/")
+  carry(tab, "Lady Rue", "Marriage 2")
+  expect tab.count(css(".carried")) == 1 and tab.count(css("#seat-2.aimed-at")) == 1
+  tab.pointer_up()
+  expect tab.texts(css(".wed")) == ["II"]
+  tab.drag("Lord Fopp", "Marriage 1")
+  tab.drag("Marriage 2", "Marriage 1")
+  expect spouses(tab) == ["Lady Rue", "Lord Fopp"]
+  tab.drag("Marriage 1", "Lord Huff")
+  expect spouses(tab) == ["Lord Fopp"] and tab.count(css(".carried")) == 0
+}
+
+test "a drag that's called off, or dropped on nothing, marries nobody" {
+  set_time_limit(120s)
+  tab = open_tab("/")
+  carry(tab, "Lady Rue", "Marriage 1")
+  tab.press("escape")
+  tab.pointer_up()
+  carry(tab, "Lady Rue", "The Lean Years")
+  tab.pointer_up()
+  carry(tab, "Lady Rue", "Marriage 1")
+  tab.point_at("Lady Rue", 30, 30)
+  tab.pointer_up()
+  expect spouses(tab).is_empty() and tab.count(css(".carried, .aimed-at")) == 0
+  tab.click("Lady Rue")
+  expect spouses(tab) == ["Lady Rue"]
+}
