@@ -41,3 +41,11 @@ test "starting over asks first, and stops a press that's running" {
   expect spouses(tab).is_empty() and noses(tab) == "N..........."
   expect tab.is_disabled("Undo") and tab.is_disabled("Pull the lever")
 }
+
+test "the sound stays off after a reload" {
+  tab = open_tab("/")
+  expect tab.attribute("Sound", "aria-pressed") == "true"
+  tab.click("Sound")
+  tab.reload()
+  expect tab.attribute("Sound", "aria-pressed") == "false"
+}

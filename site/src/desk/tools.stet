@@ -3,6 +3,7 @@ import widgets/dialog
 import ../rules/sheet { Sheet }
 import ../state/game
 import ../state/planning
+import ../state/sound
 
 pub view Tools() {
   <div class="tools">
@@ -14,6 +15,9 @@ pub view Tools() {
     </button>
     <button class="tool" disabled={game.attempt == Sheet()} on.click={await start_over()}>
       <Icon name={icons.eraser}/><span>"Start over"</span>
+    </button>
+    <button class="tool" aria-label="Sound" aria-pressed={sound.is_on} on.click={sound.toggle()}>
+      <Icon name={if sound.is_on { icons.volume_2 } else { icons.volume_x }}/>
     </button>
   </div>
 }

@@ -7,6 +7,7 @@ import ../rules/proclamations { Proclamation, proclaim }
 import ../rules/sheet { shown_at }
 import ./game
 import ./scrolling
+import ./sound
 import ./topic
 
 // These two match the animations in the tree's style sheets.
@@ -68,6 +69,7 @@ action run(from: Generation) {
     // The first row may be a long scroll away.
     await sleep(if generation == from + 1 { piping_time * 2 } else { piping_time })
     @progress = Progress { piped: generation, inked: generation }
+    if news_of(generation) is some(news) { sound.accompany(news) }
     await sleep(inking_time)
     if game.chronicle.puzzle.crisis_in(generation) is not none { await sleep(reading_time) }
   }
