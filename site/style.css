@@ -43,6 +43,7 @@ body { background: var(--paper); color: var(--ink); line-height: 1.3 }
 button:enabled { cursor: pointer }
 button:focus-visible { outline: 3px solid var(--green); outline-offset: 2px }
 
+dialog { border: 5px double var(--ink); background: var(--white) }
 html { scroll-behavior: smooth }
 
 @media (prefers-reduced-motion: reduce) {

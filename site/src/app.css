@@ -31,3 +31,20 @@ main::after {
   border-inline: 2px solid;
   background: var(--desk);
 }
+
+/* On a phone, the desk is a bar along the bottom. */
+@media (width < 56rem) and (orientation: portrait) {
+  .page { display: block }
+  main { padding: 0 0.5rem 2rem; overflow-x: clip }
+
+  .desk {
+    inset: auto 0 0;
+    display: grid;
+    grid-template-columns: 1fr 1fr;
+    gap: 0.35rem 0.5rem;
+    height: auto;
+    padding: 0.2rem 0.5rem 0.6rem;
+    border: 0;
+    border-top: 2px solid;
+  }
+}

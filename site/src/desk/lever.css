@@ -1,4 +1,6 @@
 .lever {
+  position: sticky;
+  bottom: 0;
   display: grid;
   grid-template-columns: 36% 1fr;
   gap: 0.5rem;
@@ -12,9 +14,9 @@
 
 .lever.ready, .lever:enabled:hover { background: var(--pale-gold) }
 .lever:enabled:active { translate: 2px 2px; box-shadow: 2px 2px 0 var(--ink) }
-.lever:disabled { opacity: 0.6; box-shadow: none }
+.lever:disabled { background: var(--paper); color: var(--faded); box-shadow: none }
 strong { display: block; font-size: 1.4rem; line-height: 1.1 }
-small { font-size: 0.85rem; font-style: italic; color: inherit }
+small { display: block; font-size: 0.8rem; font-style: italic; color: inherit }
 
 svg { display: block; width: 100%; stroke: var(--ink); stroke-width: 2; stroke-linejoin: round }
 .shaft { fill: var(--paper) }
@@ -30,3 +32,9 @@ svg { display: block; width: 100%; stroke: var(--ink); stroke-width: 2; stroke-l
 .running .wheel { animation: turn 1.6s linear infinite }
 
 @keyframes turn { to { rotate: 360deg } }
+
+@media (width < 56rem) and (orientation: portrait) {
+  .lever { grid-template-columns: 2.8rem 1fr; gap: 0.2rem; padding-right: 0; box-shadow: 2px 2px 0 }
+  strong { font-size: 1.05rem }
+  small { font-size: 0.62rem }
+}

@@ -40,3 +40,11 @@ h2 small { font-size: 0.85rem; font-weight: normal; font-style: italic }
   filter: drop-shadow(4px 5px 0 rgb(41 34 59 / 0.35));
   pointer-events: none;
 }
+
+@media (width < 56rem) and (orientation: portrait) {
+  .suitors { grid-column: 1 / -1; gap: 0.5rem }
+  .bench { grid-template-columns: repeat(6, minmax(0, 1fr)); gap: 2px }
+  h2, h2 small { border: 0; font-size: 0.75rem }
+  .suitor { font-size: min(2.2vw, 0.85rem) }
+  .dowry { gap: 0; margin-inline: 0 }
+}

@@ -44,3 +44,7 @@
 @container (width < 52rem) {
   .stop { flex-direction: column; justify-content: start; font-size: 0.75rem }
 }
+
+@container (width < 36rem) {
+  .stop { font-size: 0.68rem }
+}

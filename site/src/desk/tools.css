@@ -15,3 +15,7 @@
 
 .tool:enabled:hover { background: var(--pale-gold) }
 .tool:disabled { opacity: 0.45 }
+
+@media (width < 56rem) and (orientation: portrait) {
+  .tool { flex-direction: column; gap: 0; min-width: 2rem; font-size: 0.75rem }
+}

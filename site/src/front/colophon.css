@@ -28,4 +28,8 @@ h2 { font-size: clamp(1.4rem, 4.4cqw, 2.6rem); line-height: 1.1; color: var(--re
   font-weight: bold;
 }
 
-li { margin: 0 }
+li, p { margin: 0 }
+
+@media (width < 56rem) and (orientation: portrait) {
+  .colophon { scroll-margin-bottom: 16rem }
+}

@@ -6,7 +6,7 @@
   line-height: 1.25;
 }
 
-p { line-height: inherit }
+p { margin: 0; line-height: inherit }
 
 h2 {
   display: flex;
@@ -61,3 +61,17 @@ h3 { margin: 0.4rem 0 0.15rem; font-size: 1.15rem; line-height: 1.1 }
 .fresh .stamp { animation: stamp 0.2s 0.6s ease-in backwards }
 
 @keyframes stamp { from { scale: 3; opacity: 0 } }
+
+@container (width < 36rem) {
+  .notice { grid-area: drops; padding: 0; font-size: 0.85rem }
+  .crisis, .news { margin: 0.6rem 0.3rem 0.2rem }
+  .news { padding: 0.2rem 0.5rem; border: 1px solid var(--pencil); background: rgb(246 237 217 / 0.88) }
+  .crisis { background: rgb(255 250 238 / 0.92) }
+  .need { float: right; border: 0 }
+  h3 { font-size: 1rem }
+  .story { clear: both }
+  .stamp { float: right; margin: -0.8rem 0 0 0.4rem; font-size: 0.8rem }
+
+  h2 { position: absolute; top: -1.15rem; gap: 0.25rem; border: 0; font-size: 0.9rem }
+  h2 small { display: none }
+}

@@ -1,5 +1,5 @@
 /* --unit is one unit of layout.stet, so that the portraits line up with the pipes. */
-.sitters { position: relative; height: calc(212 * var(--unit)) }
+.sitters { grid-area: sitters; position: relative; height: calc(212 * var(--unit)) }
 
 .sitter {
   position: absolute;
@@ -41,6 +41,7 @@ button.frame:hover .sketch { background: var(--white) }
   gap: 0.3em;
   color: var(--faded);
   font-style: italic;
+  text-align: center;
 }
 
 .vacancy :global(svg) { width: 2em; height: 2em }
@@ -130,4 +131,13 @@ button.frame:hover .sketch { background: var(--white) }
   from { scale: 0 }
   50% { scale: 1.35 0.9 }
   75% { scale: 0.92 1.06 }
+}
+
+@container (width < 44rem) {
+  .roomy { display: none }
+  .tag { padding: 0 0.15em }
+}
+
+@container (width < 36rem) {
+  .dismiss { top: -14px; right: -16px }
 }

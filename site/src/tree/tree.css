@@ -1,6 +1,7 @@
 .generation {
   --margin: 26cqw;
   --unit: calc((100cqw - var(--margin)) / 760);
+  position: relative;
   display: grid;
   grid-template:
     "notice sitters" auto
@@ -8,4 +9,13 @@
     "notice bends" auto
     / var(--margin) minmax(0, 1fr);
   scroll-margin: 4.5rem 0 18vh;
+}
+
+@media (width < 56rem) and (orientation: portrait) {
+  .generation { scroll-margin-bottom: 38vh }
+}
+
+/* With no room for a margin, the notice hangs across the pipes where they run straight down. */
+@container (width < 36rem) {
+  .generation { --margin: 0px }
 }
