@@ -89,3 +89,11 @@ test "a double click on the lever doesn't skip the show" {
   tab.double_click(css(".lever"))
   expect tab.is_visible("Skip ahead")
 }
+
+test "the chronicler warns of a lost blue before any crisis has come" {
+  tab = open_tab("/")
+  choose(tab, ["Lady Rue", "Younger is heir 2"])
+  expect speech(tab).starts_with("Which child gets the blue?")
+  print_at_once(tab)
+  expect speech(tab) == "History still needs that blue! Try the other child in generation II."
+}

@@ -4,6 +4,7 @@ import ../art/portrait { Figure }
 import ../art/shapes { Shapes, disc, shape }
 import ../rules/faces { Airs, Face, Looks }
 import ../rules/history { Crisis }
+import ../rules/plan { Generation }
 import ../rules/words { numeral }
 import ../state/game
 import ../state/planning
@@ -42,6 +43,14 @@ fn speech() -> Text {
     return "History is displeased with generation {numeral(crisis.generation)}. {remedy(crisis)}"
   }
 
+  if blue_lost_in() is some(generation) and is_nose_wanted_after(generation) {
+    return "History still needs that blue! Try the other child in generation {numeral(generation)}."
+  }
+
+  next_step()
+}
+
+fn next_step() -> Text {
   marriage = planning.current
     else return "All are wed! Follow the blue down the pipes, choose each heir, and pull the lever."
   if game.arranged.spouse(marriage) is some(spouse) {
@@ -73,11 +82,21 @@ fn cry() -> Text {
 }
 
 fn remedy(crisis: Crisis) -> Text {
-  for generation in 2..=crisis.generation {
-    if press.news_of(generation)?.turn == some(:loses_blue) {
-      return "The blue left the line in generation {numeral(generation)}."
-    }
+  if blue_lost_in() is some(generation) and generation <= crisis.generation {
+    return "The blue left the line in generation {numeral(generation)}."
   }
 
   "Change a marriage above it, and pull again."
+}
+
+fn blue_lost_in() -> Generation? {
+  for generation in 2..=press.inked {
+    if press.news_of(generation)?.turn == some(:loses_blue) { return generation }
+  }
+
+  none
+}
+
+fn is_nose_wanted_after(generation: Generation) -> Bool {
+  game.chronicle.puzzle.crises.any(it => it.generation > generation and it.need != :no_nose)
 }
