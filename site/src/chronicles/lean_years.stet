@@ -3,7 +3,7 @@ import ../rules/history { Crisis }
 
 pub const tale = Chronicle(
   title: "The Lean Years",
-  preface: "Pink is out of fashion. There are four pink plates in the whole kingdom, and history wants four Noses. Spill nothing.",
+  preface: "Pink is out of fashion. The suitors have four pink plates between them, and history wants four Noses. Spill nothing.",
   ending: "Four pinks, four Noses, and not a drop left over. The Treasury has asked how it was done.",
   lords: [:neither, :left, :neither, :neither, :right, :neither],
   ladies: [:neither, :neither, :right, :neither, :left, :neither],

@@ -1,6 +1,7 @@
 import ../rules/dynasty { heirs }
 import ../rules/people { Suitor }
 import ../rules/plan { Plan }
+import ../rules/plates { Ink }
 import ../rules/solver { advise }
 
 fn advised_plan(book: Book) -> Plan {
@@ -39,4 +40,18 @@ test "no chronicle is won by marrying the suitors in order" {
 test "the Revolution ends with the blue abroad, as its ending says" {
   line = heirs(Book.revolution.chronicle().puzzle.court, advised_plan(:revolution))
   expect not line[11].plates.has(:blue)
+}
+
+fn supply(book: Book, ink: Ink) -> Int {
+  Suitor.all.sum(suitor => book.chronicle().puzzle.court.person(suitor).plates.count(ink))
+}
+
+fn bans(book: Book) -> Int {
+  book.chronicle().puzzle.crises.count(it => it.need == :no_nose)
+}
+
+test "the prefaces tell the truth about what's in short supply" {
+  expect supply(:lean_years, :pink) == 4
+  expect Book.lean_years.chronicle().puzzle.crises.size - bans(:lean_years) == 4
+  expect supply(:revolution, :blank) < bans(:revolution)
 }

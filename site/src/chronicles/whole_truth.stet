@@ -3,7 +3,7 @@ import ../rules/history { Crisis }
 
 pub const tale = Chronicle(
   title: "The Whole Truth",
-  preface: "History has stopped leaving gaps. Every generation has its orders, and every suitor but one has a place.",
+  preface: "History has stopped leaving gaps. Every heir has orders, and every suitor but one has a place.",
   ending: "Eleven crises, and the right face for every one. History has nothing further to ask, and the chronicler is going to lie down.",
   lords: [:left, :right, :left, :left, :right, :both],
   ladies: [:right, :right, :left, :neither, :right, :left],

@@ -1,5 +1,6 @@
 // Works a plan through, from the founder down.
-import ./people { Court, Person, Suitor, child, founder }
+import ./faces { likeness }
+import ./people { Court, Person, Suitor, child, face_of, founder }
 import ./plan { Generation, Marriage, Match, Plan }
 import ./plates { Birth }
 
@@ -12,6 +13,10 @@ pub fn heir_birth(plan: Plan, generation: Generation) -> Birth {
 }
 
 pub fn child_of(heir: Person, court: Court, spouse: Suitor, birth: Birth) -> Person {
+  claim result.plates.at(spouse.side) == court.person(spouse).plates.at(birth.share())
+  claim result.plates.at(spouse.side.other()) == heir.plates.at(birth.share())
+  claim likeness(result.face, heir.face) >= 3 and likeness(result.face, face_of(spouse)) >= 3
+
   match spouse.side {
     :left => child(court.person(spouse), heir, birth)
     :right => child(heir, court.person(spouse), birth)
@@ -57,4 +62,11 @@ pub fn person_at(court: Court, plan: Plan, place: Place) -> Person? {
       child_of(parent, court, try plan.spouse(marriage), birth)
     }
   }
+}
+
+// The heir who's given a portrait is the same one that history judges.
+pub proof fn portrait_is_of_the_heir(court: Court, plan: Plan, generation: Generation) {
+  require generation <= plan.reach()
+  claim person_at(court, plan, Place { generation, role: :born(heir_birth(plan, generation)) })
+    == heirs(court, plan)[generation - 1]
 }
