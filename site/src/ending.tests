@@ -50,3 +50,14 @@ test "the Nose on the wrong child is a disaster of its own" {
   )
   expect tab.texts(css(".verdict")) == ["✓", "✗"]
 }
+
+test "a second pull costs the star, even with no hints" {
+  tab = open_tab("/")
+  arrange_the_coronation(tab)
+  tab.click("Elder is heir 11")
+  print_at_once(tab)
+  tab.click("Younger is heir 11")
+  print_at_once(tab)
+  expect tab.has_text(css(".score"), "Printed in 2 pulls, with 0 hints. One pull")
+  expect tab.texts(css(".seal")) == ["✓"]
+}

@@ -63,3 +63,11 @@ test "the suitor who's left over replaces nobody until a place is picked" {
   choose(tab, ["Marriage 5", "Lord Huff"])
   expect spouses(tab)[4] == "Lord Huff"
 }
+
+test "the timeline and the notices show where the Nose is wanted, and where it's banned" {
+  tab = open_tab("/")
+  tab.click("The Pink Season")
+  expect tab.texts(css(".stop:has(.nose)")) == ["VI", "XII"]
+  expect tab.texts(css(".stop:has(.strike)")) == ["III", "IV", "VIII", "IX"]
+  expect tab.texts(css(".need:has(.nose)")) == ["Nose on the younger", "Nose on the elder"]
+}

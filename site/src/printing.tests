@@ -29,6 +29,8 @@ test "the dynasty prints downward, and the Nose comes and goes as history requir
   expect tab.texts(css(".verdict")) == ["✓", "✓", "✓"]
   expect tab.texts(css("#generation-5 .news")) == ["The Nose continues! Darcy is roosted on."]
   expect tab.texts(css("#generation-6 .news")) == ["The Nose vanishes. Noel sleeps face down."]
+  expect tab.has_text(css("#generation-3 .news"), "The blue bides its time.")
+  expect tab.has_text(css("#generation-8 .news"), "The Nose returns!")
   expect speech(tab).contains("fulfilled")
   expect drawing(tab, "#generation-12 .sitter .nose") == drawing(tab, "#generation-1 .nose")
 }
@@ -53,6 +55,15 @@ test "children are drawn with the plates and the features of both parents" {
     expect drawing(tab, "{younger} {part}") == drawing(tab, "{father} {part}")
     expect drawing(tab, "{younger} {part}") != drawing(tab, "{mother} {part}")
   }
+}
+
+test "a portrait has the sitter's own coloring, in front of the inks of their own plates" {
+  tab = open_tab("/")
+  tab.click("Lady Pippin")
+  print_at_once(tab)
+  expect tab.count(css("#generation-2 .role-elder .hair-ginger.skin-brown")) == 1
+  expect tab.count(css("#generation-2 .role-younger .hair-black.skin-pale")) == 1
+  expect tab.count(css("#generation-2 .role-elder .wash.ink-blue + .wash.ink-blank")) == 1
 }
 
 test "passing over the child with the blue is a disaster, and the chronicler says where" {
