@@ -61,3 +61,22 @@ test "a second pull costs the star, even with no hints" {
   expect tab.has_text(css(".score"), "Printed in 2 pulls, with 0 hints. One pull")
   expect tab.texts(css(".seal")) == ["✓"]
 }
+
+test "a hint that crowns the other child costs the star, though it needs no second pull" {
+  tab = open_tab("/")
+  arrange_the_coronation(tab)
+  tab.click("Younger is heir 12")
+  print_at_once(tab)
+  tab.click("Hint")
+  expect tab.has_text(css(".score"), "Printed in 1 pull, with 1 hint. One pull")
+  expect tab.texts(css(".seal")) == ["✓"]
+}
+
+test "Undo takes back a hint's change, but neither the hint nor a pull comes off the score" {
+  tab = open_tab("/")
+  choose(tab, ["Hint", "Pull the lever", "Undo"])
+  expect spouses(tab).is_empty()
+  arrange_the_coronation(tab)
+  print_at_once(tab)
+  expect tab.has_text(css(".score"), "Printed in 2 pulls, with 1 hint. One pull")
+}

@@ -26,11 +26,18 @@ pub fn Sheet.pull(edit self) {
   @printed = @plan.reach()
 }
 
-pub fn Sheet.count_hint(edit self) { @hints += 1 }
+// A hint can win a sheet that's already printed, so its plan never arrives without its cost.
+pub fn Sheet.take_hint(edit self, advised: Plan) {
+  claim @plan == advised and @hints == (old @hints) + 1 and @pulls == old @pulls
+
+  @revise(advised)
+  @hints += 1
+}
 
 // Takes a new plan, and puts back into pencil whoever now has a different ancestor.
 pub fn Sheet.revise(edit self, plan: Plan) {
-  claim @plan == plan and @pulls == old @pulls and @printed <= old @printed
+  claim @plan == plan and @pulls == old @pulls and @hints == old @hints
+  claim @printed <= old @printed
   claim every marriage in 1..@printed { is_same_couple(old @plan, plan, marriage) }
   claim @printed == old @printed or not is_same_couple(old @plan, plan, @printed)
 

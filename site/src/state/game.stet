@@ -5,6 +5,7 @@ import ../chronicles/library { Book }
 import ../rules/plan { Plan }
 import ../rules/sheet { Sheet }
 import ../rules/shelf { Honor, Shelf, honor_for }
+import ../rules/solver { Advice }
 
 live saved = storage.slot("shelf", Shelf {}, on.outside_change: @earlier_plans.clear())
 
@@ -42,7 +43,12 @@ pub fn start_over() {
   save(Sheet())
 }
 
-pub fn count_hint() { change(sheet => sheet.count_hint()) }
+pub fn take_hint(advice: Advice) {
+  var plan = copy @arranged
+  advice.apply(edit plan)
+  @earlier_plans.record(@arranged)
+  change(sheet => sheet.take_hint(plan))
+}
 
 pub fn pull() { change(sheet => sheet.pull()) }
 

@@ -55,8 +55,7 @@ pub fn take_hint() {
   }
 
   explanation = words.explain(advice, game.arranged)
-  change(plan => advice.apply(edit plan))
-  game.count_hint()
+  game.take_hint(advice)
   topic.remark("Allow me. {explanation}")
   scrolling.show_generation(advice.marriage)
 }
