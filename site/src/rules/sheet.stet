@@ -12,14 +12,21 @@ pub type Sheet {
 }
   // Nobody is printed without both parents.
   claim @printed <= @plan.reach()
+  // Nothing takes back a pull or a hint, and nobody gets into ink without a pull being counted.
+  claim every method { @pulls >= old @pulls and @hints >= old @hints }
+  claim every method { @printed <= old @printed or @pulls > old @pulls }
 
 pub Sheet is Json
 
-pub fn Sheet.new() -> Sheet { Sheet { plan: Plan(), printed: 1, pulls: 0, hints: 0 } }
+pub fn Sheet.new() -> Sheet {
+  claim result.plan == Plan() and result.pulls == 0 and result.hints == 0
+
+  Sheet { plan: Plan(), printed: 1, pulls: 0, hints: 0 }
+}
 
 // Prints as far as the marriages go. A pull that has nothing new to print isn't counted.
 pub fn Sheet.pull(edit self) {
-  claim @printed == @plan.reach() and @plan == old @plan
+  claim @printed == @plan.reach() and @plan == old @plan and @hints == old @hints
   claim @pulls == (old @pulls) + (if @printed > old @printed { 1 } else { 0 })
 
   if @plan.reach() > @printed { @pulls += 1 }

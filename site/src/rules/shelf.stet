@@ -6,6 +6,9 @@ import ./sheet { Sheet }
 
 pub type Honor = unearned | fulfilled | flawless
 
+// Filing compares honors by their order.
+claim Int(Honor.unearned) < Int(Honor.fulfilled) < Int(Honor.flawless)
+
 pub data Folio { sheet: Sheet = Sheet(), best: Honor = :unearned }
 
 // Chronicles are filed by name, so that more can be added in any order.
@@ -14,19 +17,36 @@ pub data Shelf { last_opened: Text = "", folios: Map<Text, Folio> = Map() }
 pub Shelf is Json
 
 pub fn honor_for(sheet: Sheet, puzzle: Puzzle) -> Honor {
+  spec is_won = sheet.printed == 12 and puzzle.is_fulfilled_by(sheet.plan)
+  claim (result != :unearned) == is_won
+  claim (result == :flawless) == (is_won and sheet.pulls == 1 and sheet.hints == 0)
+
+  // No sheet is honored with a disaster stamped on it, and a finished one is never refused unless
+  // there's a crisis to blame.
+  claim if sheet.printed == 12 {
+    (result == :unearned) == any crisis in puzzle.crises {
+      puzzle.verdict(sheet.plan, crisis) is some(:disaster | :wrong_child)
+    }
+  }
+
   if sheet.printed < generations or not puzzle.is_fulfilled_by(sheet.plan) { return :unearned }
   if sheet.pulls == 1 and sheet.hints == 0 { :flawless } else { :fulfilled }
 }
 
-pub fn Shelf.folio(self, name: Str) -> Folio { @folios.get(name) else Folio {} }
+pub fn Shelf.folio(self, name: Str) -> Folio {
+  claim if @folios.get(name) is some(filed) { result == filed } else { result.best == :unearned }
 
-pub fn Shelf.file(edit self, name: Str, sheet: Sheet, earned: Honor) {
+  @folios.get(name) else Folio {}
+}
+
+pub fn Shelf.file(edit self, name: Str, sheet: Sheet, puzzle: Puzzle) {
   claim @folio(name).sheet == sheet
 
   // An honor is never taken away, and the other chronicles are left alone.
-  claim Int(@folio(name).best) == max(Int(earned), Int((old @folio(name)).best))
+  claim Int(@folio(name).best) == max(Int(honor_for(sheet, puzzle)), Int((old @folio(name)).best))
   claim every other, folio in old @folios { other == name or @folios.get(other) == folio }
+  claim every other, _ in @folios { other == name or (old @folios).has(other) }
 
-  best = @folio(name).best
+  (earned, best) = (honor_for(sheet, puzzle), @folio(name).best)
   @folios[name] = Folio { sheet, best: if Int(earned) > Int(best) { earned } else { best } }
 }

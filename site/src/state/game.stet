@@ -59,6 +59,6 @@ fn change(make_change: fn(edit Sheet)) {
 }
 
 fn save(sheet: Sheet) {
-  (name, earned) = (@book.name, honor_for(sheet, @chronicle.puzzle))
-  @saved.change(it => it.file(name, sheet, earned))
+  opened = @book
+  @saved.change(it => it.file(opened.name, sheet, opened.chronicle().puzzle))
 }
