@@ -22,7 +22,11 @@ pub type Plan { pub readonly matches: [Match; marriages] }
 
 pub Plan is Json
 
-pub fn Plan.new() -> Plan { Plan { matches: [Match {}; marriages] } }
+pub fn Plan.new() -> Plan {
+  claim every it in result.matches { it.spouse is none }
+
+  Plan { matches: [Match {}; marriages] }
+}
 
 pub fn Plan.spouse(self, marriage: Marriage) -> Suitor? { @matches[marriage - 1].spouse }
 
@@ -51,6 +55,9 @@ pub fn Plan.reach(self) -> Generation {
 
 // The first empty place from this marriage on, or else the first one above it.
 pub fn Plan.next_vacancy(self, from: Marriage) -> Marriage? {
+  // A suitor who's sent there displaces nobody, and "all are wed" is never said too soon.
+  claim if result is some(marriage) { @spouse(marriage) is none } else { @reach() == generations }
+
   for marriage in from..=marriages {
     if @spouse(marriage) is none { return marriage }
   }
@@ -59,6 +66,9 @@ pub fn Plan.next_vacancy(self, from: Marriage) -> Marriage? {
 }
 
 pub fn Plan.first_difference(self, other: Plan) -> Marriage? {
+  claim every i in 0..(result else generations) - 1 { @matches[i] == other.matches[i] }
+  claim if result is some(marriage) { @matches[marriage - 1] != other.matches[marriage - 1] }
+
   for i in 0..marriages {
     if @matches[i] != other.matches[i] { return i + 1 }
   }
@@ -80,8 +90,20 @@ pub fn Plan.marry(edit self, marriage: Marriage, suitor: Suitor) {
   @matches[marriage - 1].spouse = suitor
 }
 
-pub fn Plan.dismiss(edit self, marriage: Marriage) { @matches[marriage - 1].spouse = none }
+pub fn Plan.dismiss(edit self, marriage: Marriage) {
+  claim @spouse(marriage) is none and @successor(marriage) == old @successor(marriage)
+  claim differ_only_in(marriage, self, old self)
+
+  @matches[marriage - 1].spouse = none
+}
 
 pub fn Plan.choose_successor(edit self, marriage: Marriage, birth: Birth) {
+  claim @successor(marriage) == birth and @spouse(marriage) == old @spouse(marriage)
+  claim differ_only_in(marriage, self, old self)
+
   @matches[marriage - 1].successor = birth
+}
+
+spec fn differ_only_in(marriage: Marriage, a: Plan, b: Plan) -> Bool {
+  every i in 0..marriages { i == marriage - 1 or a.matches[i] == b.matches[i] }
 }
