@@ -19,6 +19,7 @@ test "the dynasty prints downward, and the Nose comes and goes as history requir
   tab = open_tab("/")
   arrange_the_coronation(tab)
   expect noses(tab) == "N..........."
+  expect speech(tab).starts_with("All are wed! Follow the blue")
   tab.click("Pull the lever")
   wait(3s)
   expect noses(tab) == "Nss........." and tab.count(css(".stamp, .verdict")) == 0
@@ -107,4 +108,33 @@ test "the chronicler warns of a lost blue before any crisis has come" {
   expect speech(tab).starts_with("Which child gets the blue?")
   print_at_once(tab)
   expect speech(tab) == "History still needs that blue! Try the other child in generation II."
+}
+
+test "the chronicler lets the blue go once history has only bans left" {
+  tab = open_tab("/")
+  tab.click("The Revolution")
+  for _ in 1..=9 { tab.click("Hint") }
+  print_at_once(tab)
+  expect tab.texts(css(".news.alarming")).size == 1
+  expect speech(tab) == "Pick the heir of generation X, and then a suitor."
+  choose(tab, ["Hint", "Hint"])
+  tab.press("escape")
+  expect speech(tab) == "All are wed! Choose each heir, and pull the lever."
+}
+
+test "the chronicler proclaims a disaster as it's printed" {
+  tab = open_tab("/")
+  choose(tab, ["The Whole Truth", "Lady Rue", "Pull the lever"])
+  expect speech(tab) == "Hear ye! Stand clear of the press!"
+  wait(2s)
+  expect speech(tab) == "Disaster! The heir denies everything, through a door that won't close."
+}
+
+test "the chronicler doesn't blame a disaster on a blue that was lost after it" {
+  tab = open_tab("/")
+  choose(tab, ["The Whole Truth", "Lady Rue", "Lady Lark", "Younger is heir 3"])
+  print_at_once(tab)
+  expect tab.count(css("#generation-3 .alarming")) == 1
+  expect speech(tab)
+    == "History is displeased with generation II. Change a marriage above it, and pull again."
 }

@@ -43,7 +43,7 @@ fn speech() -> Text {
     return "History is displeased with generation {numeral(crisis.generation)}. {remedy(crisis)}"
   }
 
-  if blue_lost_in() is some(generation) and is_nose_wanted_after(generation) {
+  if blue_lost_in() is some(generation) and game.chronicle.puzzle.is_nose_wanted_after(generation) {
     return "History still needs that blue! Try the other child in generation {numeral(generation)}."
   }
 
@@ -51,8 +51,12 @@ fn speech() -> Text {
 }
 
 fn next_step() -> Text {
-  marriage = planning.current
-    else return "All are wed! Follow the blue down the pipes, choose each heir, and pull the lever."
+  is_blue_gone = blue_lost_in() is not none
+  marriage = planning.current else {
+    if is_blue_gone { return "All are wed! Choose each heir, and pull the lever." }
+    return "All are wed! Follow the blue down the pipes, choose each heir, and pull the lever."
+  }
+
   if game.arranged.spouse(marriage) is some(spouse) {
     return "Choose a suitor to take {spouse.title()}'s place."
   }
@@ -61,7 +65,8 @@ fn next_step() -> Text {
     return "Hear ye! The Founder requires a spouse. Kindly choose a suitor."
   }
 
-  "Which child gets the blue? Pick the heir of generation {numeral(marriage)}, and then a suitor."
+  request = "Pick the heir of generation {numeral(marriage)}, and then a suitor."
+  if is_blue_gone { request } else { "Which child gets the blue? {request}" }
 }
 
 fn answer(asked: Topic) -> Text {
@@ -95,8 +100,4 @@ fn blue_lost_in() -> Generation? {
   }
 
   none
-}
-
-fn is_nose_wanted_after(generation: Generation) -> Bool {
-  game.chronicle.puzzle.crises.any(it => it.generation > generation and it.need != :no_nose)
 }

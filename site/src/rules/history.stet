@@ -22,6 +22,7 @@ pub data Puzzle { court: Court, crises: List<Crisis> }
 // History looks only at the heir, and never at the child who was passed over.
 pub fn judge(need: Need, heir: Person, birth: Birth) -> Verdict {
   claim (result == :triumph) == is_met(need, heir, birth)
+  claim (result == :wrong_child) == (heir.has_nose() and need == :nose_on(birth.other()))
 
   match need {
     :no_nose => if heir.has_nose() { :disaster } else { :triumph }
@@ -61,4 +62,22 @@ pub fn Puzzle.is_fulfilled_by(self, plan: Plan) -> Bool {
     })
 
   plan.reach() == generations and @crises.all(crisis => @verdict(plan, crisis) == some(:triumph))
+}
+
+pub fn Puzzle.is_nose_wanted_after(self, generation: Generation) -> Bool {
+  claim result == any crisis in @crises {
+    crisis.generation > generation and crisis.need is :nose | :nose_on(_)
+  }
+
+  @crises.any(it => it.generation > generation and it.need != :no_nose)
+}
+
+// The chronicler calls a lost blue back just when its loss dooms a later crisis, and so never
+// scolds a player who was right to give it away.
+pub proof fn blue_is_missed_only_if_needed(puzzle: Puzzle, plan: Plan, lost_in: Generation) {
+  require plan.reach() == generations
+  require not heirs(puzzle.court, plan)[lost_in - 1].plates.has(:blue)
+  claim puzzle.is_nose_wanted_after(lost_in) == any crisis in puzzle.crises {
+    crisis.generation > lost_in and puzzle.verdict(plan, crisis) != some(:triumph)
+  }
 }

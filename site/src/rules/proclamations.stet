@@ -24,6 +24,8 @@ pub fn proclaim(puzzle: Puzzle, plan: Plan, generation: Generation) -> Proclamat
 }
 
 fn turn_between(parent: Person, heir: Person) -> Turn {
+  claim (result == :loses_blue) == (parent.plates.has(:blue) and not heir.plates.has(:blue))
+
   if not parent.plates.has(:blue) { return :no_blue }
   if not heir.plates.has(:blue) { return :loses_blue }
   match (parent.has_nose(), heir.has_nose()) {
