@@ -1,5 +1,7 @@
 import ../rules/chronicle { Chronicle }
+import ../rules/dynasty { heirs }
 import ../rules/history { Crisis }
+import ../rules/plan { Plan }
 
 pub const tale = Chronicle(
   title: "The Revolution",
@@ -74,3 +76,10 @@ pub const tale = Chronicle(
     },
   ],
 )
+
+// The ending is true of every win. To keep the blue through five bans would take five spouses with
+// a blank, and there are four.
+pub proof fn is_won_only_without_the_blue(plan: Plan) {
+  require tale.puzzle.is_fulfilled_by(plan)
+  claim not heirs(tale.puzzle.court, plan)[11].plates.has(:blue)
+}
