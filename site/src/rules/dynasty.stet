@@ -1,5 +1,5 @@
 // Works a plan through, from the founder down.
-import ./faces { likeness }
+import ./faces { are_unalike, likeness }
 import ./people { Court, Person, Suitor, child, face_of, founder }
 import ./plan { Generation, Marriage, Match, Plan }
 import ./plates { Birth }
@@ -69,4 +69,47 @@ pub proof fn portrait_is_of_the_heir(court: Court, plan: Plan, generation: Gener
   require generation <= plan.reach()
   claim person_at(court, plan, Place { generation, role: :born(heir_birth(plan, generation)) })
     == heirs(court, plan)[generation - 1]
+}
+
+// Every child on the sheet, heir or not, comes of the couple who are drawn just above it.
+pub proof fn child_is_of_the_couple_above(
+  court: Court,
+  plan: Plan,
+  marriage: Marriage,
+  birth: Birth,
+) {
+  spec born = person_at(court, plan, Place { generation: marriage + 1, role: :born(birth) })
+  claim (born is none) == (marriage >= plan.reach())
+  claim if born is some(person) {
+    plan.spouse(marriage) is some(spouse)
+      and person_at(court, plan, Place { generation: marriage, role: :spouse })
+        == court.person(spouse)
+      and person == child_of(heirs(court, plan)[marriage - 1], court, spouse, birth)
+  }
+}
+
+// Each half of an heir's face is the founder's, or that of someone who married in above.
+proof fn face_comes_from_above(court: Court, plan: Plan, generation: Generation, stranger: Suitor) {
+  require generation <= plan.reach()
+  require every i in 0..generation - 1 { plan.matches[i].spouse != stranger }
+  claim are_unalike(heirs(court, plan)[generation - 1].face, face_of(stranger))
+
+  if generation > 1 { face_comes_from_above(court, plan, generation - 1, stranger) }
+}
+
+// A child differs from each parent in at least two features.
+pub proof fn child_is_nobodys_double(
+  court: Court,
+  plan: Plan,
+  marriage: Marriage,
+  spouse: Suitor,
+  birth: Birth,
+) {
+  require marriage < plan.reach() and plan.spouse(marriage) == spouse
+
+  spec heir = heirs(court, plan)[marriage - 1]
+  spec face = child_of(heir, court, spouse, birth).face
+  claim likeness(face, heir.face) <= 4 and likeness(face, face_of(spouse)) <= 4
+
+  face_comes_from_above(court, plan, marriage, spouse)
 }

@@ -16,6 +16,8 @@ pub data Face { looks: Looks, airs: Airs }
 
 // How many of their six features two faces have in common.
 pub fn likeness(a: Face, b: Face) -> Int {
+  claim 0 <= result <= 6 and (result == 6) == (a == b)
+
   point(a.looks.hair_color == b.looks.hair_color)
     + point(a.looks.eye == b.looks.eye)
     + point(a.looks.chin == b.looks.chin)
@@ -26,6 +28,11 @@ pub fn likeness(a: Face, b: Face) -> Int {
 
 fn point(is_shared: Bool) -> Int {
   if is_shared { 1 } else { 0 }
+}
+
+// They share at most one feature in each half of the face.
+pub spec fn are_unalike(a: Face, b: Face) -> Bool {
+  likeness(a, Face { ..a, looks: b.looks }) <= 4 and likeness(a, Face { ..a, airs: b.airs }) <= 4
 }
 
 pub fn inherit(father: Face, mother: Face, birth: Birth) -> Face {

@@ -1,10 +1,14 @@
 // The founder, the twelve suitors, and the children that a couple has.
-import ./faces { Airs, Face, Looks }
+import ./faces { Airs, Face, Looks, are_unalike }
 import ./plates { Birth, Ink, Plates, Side }
 
 pub data Person { plates: Plates, face: Face }
 
-pub fn Person.has_nose(self) -> Bool { @plates.print_the_nose() }
+pub fn Person.has_nose(self) -> Bool {
+  claim result == ((@plates.left, @plates.right) is (:blue, :pink) | (:pink, :blue))
+
+  @plates.print_the_nose()
+}
 
 pub fn child(father: Person, mother: Person, birth: Birth) -> Person {
   Person {
@@ -53,6 +57,11 @@ pub table face_of(suitor: Suitor) -> Face {
   :pippin  => face(:black, :merry, :square, :bob, :brown, :toothy)
   :quince  => face(:white, :spectacled, :jutting, :waves, :tan, :pout)
   :rue     => face(:gold, :sleepy, :square, :bob, :tan, :glum)
+}
+
+claim every a: Suitor {
+  are_unalike(founder.face, face_of(a))
+    and every b: Suitor { a == b or are_unalike(face_of(a), face_of(b)) }
 }
 
 fn face(
