@@ -3,6 +3,7 @@ import json { Json }
 import ./dynasty { Place, heir_birth, person_at }
 import ./people { Court, Person }
 import ./plan { Generation, Marriage, Plan }
+import ./plates { Birth }
 
 pub type Sheet {
   pub readonly plan: Plan,
@@ -36,6 +37,7 @@ pub fn Sheet.pull(edit self) {
 // A hint can win a sheet that's already printed, so its plan never arrives without its cost.
 pub fn Sheet.take_hint(edit self, advised: Plan) {
   claim @plan == advised and @hints == (old @hints) + 1 and @pulls == old @pulls
+  claim every court: Court { has_same_children(court, old @plan, advised, @printed) }
 
   @revise(advised)
   @hints += 1
@@ -48,14 +50,41 @@ pub fn Sheet.revise(edit self, plan: Plan) {
   claim every marriage in 1..@printed { is_same_couple(old @plan, plan, marriage) }
   claim @printed == old @printed or not is_same_couple(old @plan, plan, @printed)
 
+  // No child stays in ink with plates or a face that the new plan wouldn't give it.
+  claim every court: Court { has_same_children(court, old @plan, plan, @printed) }
+
   var kept: Generation = 1
   while kept < @printed and is_same_couple(@plan, plan, kept) { kept += 1 }
+  prove every court: Court { has_same_children(court, @plan, plan, kept) } by {
+    same_couples_have_same_children(court, @plan, plan, kept)
+  }
+
   @printed = kept
   @plan = plan
 }
 
 fn is_same_couple(a: Plan, b: Plan, marriage: Marriage) -> Bool {
   a.spouse(marriage) == b.spouse(marriage) and heir_birth(a, marriage) == heir_birth(b, marriage)
+}
+
+spec fn has_same_children(court: Court, a: Plan, b: Plan, last: Generation) -> Bool {
+  every generation in 1..=last {
+    every birth: Birth {
+      place = Place { generation, role: :born(birth) }
+      person_at(court, a, place) == person_at(court, b, place)
+    }
+  }
+}
+
+proof fn same_couples_have_same_children(court: Court, a: Plan, b: Plan, last: Generation) {
+  require last <= a.reach() and every marriage in 1..last { is_same_couple(a, b, marriage) }
+  claim has_same_children(court, a, b, last)
+
+  if last > 1 {
+    same_couples_have_same_children(court, a, b, last - 1)
+    dynasty.portrait_is_of_the_heir(court, a, last - 1)
+    dynasty.portrait_is_of_the_heir(court, b, last - 1)
+  }
 }
 
 // A spouse can be seen at once, but a child only once printed.
