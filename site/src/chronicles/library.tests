@@ -1,7 +1,8 @@
 import ../rules/dynasty { heirs }
 import ../rules/people { Suitor }
 import ../rules/plan { Plan }
-import ../rules/plates { Ink }
+import ../rules/plates { Birth, Ink }
+import ../rules/sample_plans { shuffled_plan }
 import ../rules/solver { advise }
 
 fn advised_plan(book: Book) -> Plan {
@@ -22,6 +23,21 @@ test "eleven hints fulfill any chronicle" {
   for book in Book.all {
     expect book.chronicle().puzzle.is_fulfilled_by(advised_plan(book))
   }
+}
+
+test "hints rescue any plan for any chronicle" (
+  book: Book,
+  ranks: [u8; 12],
+  successors: [Birth; 11],
+) {
+  set_time_limit(120s)
+  puzzle = book.chronicle().puzzle
+  var plan = shuffled_plan(ranks, successors)
+  for _ in 1..=11 {
+    if advise(puzzle, plan) is some(advice) { advice.apply(edit plan) }
+  }
+
+  expect puzzle.is_fulfilled_by(plan) and advise(puzzle, plan) is none
 }
 
 test "no generation has two crises, since the sheet has room for only one" {

@@ -13,3 +13,14 @@ pub fn shuffled_plan(ranks: [u8; 12], successors: [Birth; 11]) -> Plan {
 
   plan
 }
+
+// Heirs who are chosen at random soon lose the blue, so this picks the ones who hold it.
+pub fn following_the_blue(take plan: Plan) -> Plan {
+  plan.choose_successor(1, :elder)
+  for marriage in 2..=11 {
+    is_after_a_lord = plan.spouse_side(marriage - 1) == :left
+    plan.choose_successor(marriage, if is_after_a_lord { :younger } else { :elder })
+  }
+
+  plan
+}

@@ -2,14 +2,29 @@
 import ./dynasty { child_of }
 import ./history { Puzzle, judge }
 import ./people { Person, Suitor, founder }
-import ./plan { Marriage, Plan }
+import ./plan { Marriage, Match, Plan }
 import ./plates { Birth, Plates }
 
 pub data Advice { marriage: Marriage, spouse: Suitor, successor: Birth }
 
 pub fn Advice.apply(self, edit plan: Plan) {
+  claim is_followed(self, plan)
+  claim if not is_married_above(self, old plan) { agree_above(@marriage, plan, old plan) }
+
   plan.marry(@marriage, @spouse)
   plan.choose_successor(@marriage, @successor)
+}
+
+spec fn is_followed(advice: Advice, plan: Plan) -> Bool {
+  plan.matches[advice.marriage - 1] == Match { spouse: advice.spouse, successor: advice.successor }
+}
+
+spec fn is_married_above(advice: Advice, plan: Plan) -> Bool {
+  any i in 0..advice.marriage - 1 { plan.matches[i].spouse == advice.spouse }
+}
+
+spec fn agree_above(marriage: Marriage, a: Plan, b: Plan) -> Bool {
+  every i in 0..marriage - 1 { a.matches[i] == b.matches[i] }
 }
 
 pub fn solve(puzzle: Puzzle, wishes: Plan) -> Plan? {
@@ -24,6 +39,19 @@ pub fn solve(puzzle: Puzzle, wishes: Plan) -> Plan? {
 
 // Sets right the first marriage that's empty, or from which there's no way to win.
 pub fn advise(puzzle: Puzzle, plan: Plan) -> Advice? {
+  // A hint changes something, takes nobody from the marriages above it, and is a step toward a win.
+  claim if result is some(advice) {
+    not is_followed(advice, plan) and not is_married_above(advice, plan)
+  }
+
+  claim if result is some(advice) {
+    any winner: Plan {
+      puzzle.is_fulfilled_by(winner)
+        and agree_above(advice.marriage, plan, winner)
+        and is_followed(advice, winner)
+    }
+  }
+
   solution = try solve(puzzle, plan)
   marriage = try plan.first_difference(solution)
   Advice {

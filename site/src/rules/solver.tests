@@ -1,7 +1,7 @@
 import ./dynasty { heir_birth, heirs }
 import ./history { Crisis }
 import ./people { Court, Dowry }
-import ./sample_plans { shuffled_plan }
+import ./sample_plans { following_the_blue, shuffled_plan }
 
 // Demands of the chosen generations just what this plan gives them, so it has a solution.
 fn puzzle_around(court: Court, plan: Plan, is_demanded: [Bool; 11]) -> Puzzle {
@@ -48,6 +48,50 @@ test "advice leaves alone the marriages that could still win" (
   expect advise(puzzle, plan) is none
   plan.dismiss(gap)
   expect advise(puzzle, plan)?.marriage == gap
+}
+
+// Tries every way to finish a plan from this marriage down, and remembers nothing.
+fn can_be_finished(puzzle: Puzzle, plan: Plan, from: Int) -> Bool {
+  is_sound =
+    puzzle.crises.all(it => it.generation > from or puzzle.verdict(plan, it) == some(:triumph))
+  if not is_sound or from == 12 { return is_sound }
+  for suitor in Suitor.all {
+    if plan.marriage_of(suitor) is some(marriage) and marriage < from { continue }
+    for birth in Birth.all {
+      var tried = copy plan
+      tried.marry(from, suitor)
+      tried.choose_successor(from, birth)
+      if can_be_finished(puzzle, tried, from + 1) { return true }
+    }
+  }
+
+  false
+}
+
+// Trying every way is quick only near the foot of the sheet.
+type LateMarriage = Int where 7 <= it <= 11
+
+test "advice begins at the very first marriage from which there's no way to win" (
+  court: Court,
+  ranks: [u8; 12],
+  is_demanded: [Bool; 11],
+  slip: LateMarriage,
+  swapped: LateMarriage,
+  birth: Birth,
+) {
+  set_time_limit(120s)
+  var plan = following_the_blue(shuffled_plan(ranks, [Birth.elder; 11]))
+  puzzle = puzzle_around(court, plan, is_demanded)
+  plan.marry(slip, plan.spouse(swapped) else panic("the plan is full"))
+  plan.choose_successor(slip, birth)
+  hopeless = [7, 8, 9, 10, 11].first_where(it => not can_be_finished(puzzle, plan, it + 1))
+  expect advise(puzzle, plan)?.marriage == hopeless
+}
+
+test "the search finds a win that needs the blue to the very end" (court: Court, ranks: [u8; 12]) {
+  winner = following_the_blue(shuffled_plan(ranks, [Birth.elder; 11]))
+  expect heirs(court, winner)[11].plates.has(:blue)
+  expect solve(puzzle_around(court, winner, [true; 11]), Plan()) is not none
 }
 
 test "there's no solution if history wants the Nose and nobody has pink" {
