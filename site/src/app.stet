@@ -10,10 +10,14 @@ import ./desk/tools { Tools }
 import ./front/colophon { Colophon }
 import ./front/masthead { Masthead }
 import ./state/carrying
+import ./state/game
 import ./state/planning
 import ./state/press
 import ./state/topic
 import ./tree/tree { Tree }
+
+// Whichever control asks for it, a sheet is torn up only once the player has agreed.
+claim before game.start_over() { dialog.confirm returned true }
 
 type Shortcut = undo | put_away
 

@@ -1,4 +1,4 @@
-import test_tabs { BrowserTab, css, open_tab }
+import test_tabs { BrowserTab, css, open_blank_tab, open_tab, wait }
 import ./playing { spouses }
 
 with test_tabs
@@ -38,4 +38,19 @@ test "a drag that's called off, or dropped on nothing, marries nobody" {
   expect spouses(tab).is_empty() and tab.count(css(".carried, .aimed-at")) == 0
   tab.click("Lady Rue")
   expect spouses(tab) == ["Lady Rue"]
+}
+
+test "a finger that rests on a suitor drags it, and doesn't scroll the sheet" {
+  set_time_limit(120s)
+  tab = open_blank_tab()
+  tab.resize(390, 800)
+  tab.add_touch_screen()
+  tab.visit("/")
+  tab.tap("Go to generation 2")
+  wait(1s)
+  tab.finger_down("Lady Rue", 10, 10)
+  wait(1s)
+  tab.finger_move("Marriage 2", 20, 20)
+  tab.finger_up()
+  expect tab.texts(css(".wed")) == ["II"] and tab.count(css(".carried")) == 0
 }

@@ -7,6 +7,10 @@ fn drawing(tab: BrowserTab, selector: Str) -> Text {
   tab.attribute(css("{selector} > path:first-child"), "d") else panic("it isn't drawn")
 }
 
+fn hat(tab: BrowserTab, generation: Int, role: Str) -> Text {
+  drawing(tab, "#generation-{generation} .role-{role} .figure > :last-child")
+}
+
 test "the lever does nothing until the founder is married" {
   tab = open_tab("/")
   choose(tab, ["Marriage 2", "Lady Rue"])
@@ -137,4 +141,27 @@ test "the chronicler doesn't blame a disaster on a blue that was lost after it" 
   expect tab.count(css("#generation-3 .alarming")) == 1
   expect speech(tab)
     == "History is displeased with generation II. Change a marriage above it, and pull again."
+}
+
+test "an heir is dressed as the lord beside a lady, and as the lady beside a lord" {
+  tab = open_tab("/")
+  choose(tab, ["Lord Fopp", "Lady Rue"])
+  print_at_once(tab)
+  (lords_hat, ladys_hat) = (hat(tab, 1, "spouse"), hat(tab, 2, "spouse"))
+  expect lords_hat != ladys_hat and hat(tab, 2, "elder") == lords_hat
+  choose(tab, ["Marriage 2", "Lord Huff"])
+  expect hat(tab, 2, "elder") == ladys_hat
+}
+
+test "the colors miss their outlines, but only slightly" {
+  tab = open_tab("/")
+  for (color, outline) in [
+    (".hair > :nth-child(1)", ".hair > :nth-child(2)"),
+    (".nose-blue", ".nose .outline:first-child"),
+    (".nose-pink", ".nose .outline:first-child"),
+  ] {
+    inked = tab.bounding_box(css("#generation-1 {color}"))
+    drawn = tab.bounding_box(css("#generation-1 {outline}"))
+    expect 0.5 < (inked.x + inked.width / 2 - (drawn.x + drawn.width / 2)).abs() < 4
+  }
 }

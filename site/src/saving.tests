@@ -59,3 +59,15 @@ test "the game goes on when the browser can't save" {
   choose(tab, ["Lord Fopp", "Lady Rue"])
   expect spouses(tab) == ["Lord Fopp", "Lady Rue"]
 }
+
+test "starting over clears both counts, so that a tick can still become a star" {
+  tab = open_tab("/")
+  arrange_the_coronation(tab)
+  choose(tab, ["Elder is heir 4", "Hint"])
+  print_at_once(tab)
+  choose(tab, ["Start over", "Tear it up"])
+  expect tab.texts(css(".seal")) == ["✓"]
+  arrange_the_coronation(tab)
+  print_at_once(tab)
+  expect tab.texts(css(".seal")) == ["★"]
+}
