@@ -48,9 +48,16 @@ test "a finger that rests on a suitor drags it, and doesn't scroll the sheet" {
   tab.visit("/")
   tab.tap("Go to generation 2")
   wait(1s)
+  seat = tab.bounding_box("Marriage 2")
   tab.finger_down("Lady Rue", 10, 10)
   wait(1s)
   tab.finger_move("Marriage 2", 20, 20)
+  expect tab.count(css("#seat-2.aimed-at")) == 1 and tab.bounding_box("Marriage 2") == seat
   tab.finger_up()
   expect tab.texts(css(".wed")) == ["II"] and tab.count(css(".carried")) == 0
+  tab.finger_down("Marriage 2", 20, 40)
+  wait(1s)
+  tab.finger_move("Marriage 3", 20, 40)
+  tab.finger_up()
+  expect tab.texts(css(".wed")) == ["III"] and tab.bounding_box("Marriage 2") == seat
 }
