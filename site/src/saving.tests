@@ -53,6 +53,15 @@ test "a saved sheet with a bigamist in it is set aside" {
   expect spouses(tab) == ["Lady Rue"]
 }
 
+test "a saved sheet that's printed past its marriages is set aside" {
+  tab = open_tab("/")
+  tab.click("Lord Fopp")
+  text = tab.stored(:local, "shelf") else panic("nothing was saved")
+  tab.store(:local, "shelf", text.replace(`"printed":1`, `"printed":12`))
+  tab.reload()
+  expect spouses(tab).is_empty() and noses(tab) == "N..........."
+}
+
 test "the game goes on when the browser can't save" {
   tab = open_tab("/")
   tab.set_storage_full(true)
