@@ -1,0 +1,19 @@
+// What one tab does about another's work.
+import test_tabs { BrowserTab, open_tab }
+import ./playing { choose, spouses }
+
+with test_tabs
+
+// A tab that's frozen, or in the back/forward cache, doesn't hear what another saves.
+fn miss_the_work_of(tab: BrowserTab, other: BrowserTab) {
+  tab.store(:local, "shelf", other.stored(:local, "shelf"), is_heard: false)
+}
+
+test "a tab that slept through another's marriages doesn't wipe them out" {
+  (sleeper, other) = (open_tab("/"), open_tab("/", browser: "other"))
+  choose(other, ["Lord Fopp", "Lady Rue", "Lord Huff"])
+  miss_the_work_of(sleeper, other)
+  sleeper.click("Younger is heir 9")
+  sleeper.reload()
+  expect spouses(sleeper) == ["Lord Fopp", "Lady Rue", "Lord Huff"]
+}
