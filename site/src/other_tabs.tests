@@ -17,3 +17,25 @@ test "a tab that slept through another's marriages doesn't wipe them out" {
   sleeper.reload()
   expect spouses(sleeper) == ["Lord Fopp", "Lady Rue", "Lord Huff"]
 }
+
+test "no control writes over a sheet that its tab hasn't seen" {
+  set_time_limit(120s)
+  (sleeper, other) = (open_tab("/"), open_tab("/", browser: "other"))
+  for presses in [
+    "Lady Rue",
+    "Send away Lord Bunting",
+    "Younger is heir 9",
+    "Hint",
+    "Undo",
+    "Pull the lever",
+    "Start over,Tear it up",
+  ] {
+    // A change of its own gives the sleeper something to undo.
+    sleeper.click("Hint")
+    choose(other, ["Hint", "Pull the lever"])
+    miss_the_work_of(sleeper, other)
+    choose(sleeper, presses.split(',').list())
+    expect sleeper.stored(:local, "shelf") == other.stored(:local, "shelf")
+    expect spouses(sleeper) == spouses(other) and sleeper.is_disabled("Undo")
+  }
+}

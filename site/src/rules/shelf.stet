@@ -39,11 +39,17 @@ pub fn Shelf.folio(self, name: Str) -> Folio {
   @folios.get(name) else Folio {}
 }
 
-pub fn Shelf.file(edit self, name: Str, sheet: Sheet, puzzle: Puzzle) {
-  claim @folio(name).sheet == sheet
+// `seen` is the sheet that the player had in front of them, which another tab may since have changed.
+pub fn Shelf.file(edit self, name: Str, seen: Sheet, sheet: Sheet, puzzle: Puzzle) {
+  // Work that the player hasn't seen is never written over.
+  spec is_up_to_date = (old @folio(name)).sheet == seen
+  claim if is_up_to_date { @folio(name).sheet == sheet } else { identical(self, old self) }
 
   // An honor is never taken away, and the other chronicles are left alone.
-  claim Int(@folio(name).best) == max(Int(honor_for(sheet, puzzle)), Int((old @folio(name)).best))
+  claim if is_up_to_date {
+    Int(@folio(name).best) == max(Int(honor_for(sheet, puzzle)), Int((old @folio(name)).best))
+  }
+
   claim every other, folio in old @folios { other == name or @folios.get(other) == folio }
   claim every other, _ in @folios { other == name or (old @folios).has(other) }
 

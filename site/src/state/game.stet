@@ -60,5 +60,6 @@ fn change(make_change: fn(edit Sheet)) {
 
 fn save(sheet: Sheet) {
   opened = @book
-  @saved.change(it => it.file(opened.name, sheet, opened.chronicle().puzzle))
+  seen = copy @attempt
+  @saved.change(it => it.file(opened.name, seen, sheet, opened.chronicle().puzzle))
 }
