@@ -39,7 +39,7 @@ pub fn Shelf.folio(self, name: Str) -> Folio {
   @folios.get(name) else Folio {}
 }
 
-// `seen` is the sheet that the player had in front of them, which another tab may since have changed.
+// `seen` is the sheet that the player was looking at, which another tab may since have changed.
 pub fn Shelf.file(edit self, name: Str, seen: Sheet, sheet: Sheet, puzzle: Puzzle) {
   // Work that the player hasn't seen is never written over.
   spec is_up_to_date = (old @folio(name)).sheet == seen
@@ -53,6 +53,7 @@ pub fn Shelf.file(edit self, name: Str, seen: Sheet, sheet: Sheet, puzzle: Puzzl
   claim every other, folio in old @folios { other == name or @folios.get(other) == folio }
   claim every other, _ in @folios { other == name or (old @folios).has(other) }
 
+  if @folio(name).sheet != seen { return }
   (earned, best) = (honor_for(sheet, puzzle), @folio(name).best)
   @folios[name] = Folio { sheet, best: if Int(earned) > Int(best) { earned } else { best } }
 }
