@@ -1,5 +1,5 @@
 // What one tab does about another's work.
-import test_tabs { BrowserTab, open_tab }
+import test_tabs { BrowserTab, open_tab, wait }
 import ./playing { choose, spouses }
 
 with test_tabs
@@ -38,4 +38,19 @@ test "no control writes over a sheet that its tab hasn't seen" {
     expect sleeper.stored(:local, "shelf") == other.stored(:local, "shelf")
     expect spouses(sleeper) == spouses(other) and sleeper.is_disabled("Undo")
   }
+}
+
+test "opening a chronicle in one tab doesn't take Undo away from another" {
+  (first, second) = (open_tab("/"), open_tab("/"))
+  first.click("Hint")
+  second.click("The Lean Years")
+  expect first.is_enabled("Undo")
+}
+
+test "the press stops when another tab tears up its sheet" {
+  (first, second) = (open_tab("/"), open_tab("/"))
+  choose(first, ["Hint", "Hint", "Hint", "Pull the lever"])
+  choose(second, ["Start over", "Tear it up"])
+  wait(1s)
+  expect first.is_visible("First, marry off the Founder")
 }
