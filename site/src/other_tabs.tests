@@ -1,6 +1,6 @@
 // What one tab does about another's work.
 import test_tabs { BrowserTab, open_tab, wait }
-import ./playing { choose, spouses }
+import ./playing { choose, speech, spouses }
 
 with test_tabs
 
@@ -53,4 +53,31 @@ test "the press stops when another tab tears up its sheet" {
   choose(second, ["Start over", "Tear it up"])
   wait(1s)
   expect first.is_visible("First, marry off the Founder")
+}
+
+test "a tab is interrupted, and told why, just when another changes the sheet that it has open" {
+  set_time_limit(120s)
+  (presses, is_change) = each(
+    ("Hint", true),
+    ("Younger is heir 12", true),
+    ("Start over,Tear it up", true),
+    ("Pull the lever", false),
+    ("The Lean Years,Hint,Pull the lever,The Coronation", false),
+  )
+  (first, second) = (open_tab("/"), open_tab("/"))
+  choose(first, ["Hint", "Hint", "Pull the lever"])
+  choose(second, presses.split(',').list())
+  expect first.is_disabled("Undo") == is_change
+  expect first.is_visible("Skip ahead") != is_change
+  expect speech(first).contains("another tab") == is_change
+}
+
+test "a tab that slept through work on another chronicle keeps that work, and its own" {
+  (sleeper, other) = (open_tab("/"), open_tab("/", browser: "other"))
+  choose(other, ["The Lean Years", "Lady Rue"])
+  miss_the_work_of(sleeper, other)
+  sleeper.click("Lord Fopp")
+  expect spouses(sleeper) == ["Lord Fopp"] and sleeper.is_enabled("Undo")
+  sleeper.click("The Lean Years")
+  expect spouses(sleeper) == ["Lady Rue"] and not speech(sleeper).contains("another tab")
 }
