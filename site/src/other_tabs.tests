@@ -37,6 +37,7 @@ test "no control writes over a sheet that its tab hasn't seen" {
     choose(sleeper, presses.split(',').list())
     expect sleeper.stored(:local, "shelf") == other.stored(:local, "shelf")
     expect spouses(sleeper) == spouses(other) and sleeper.is_disabled("Undo")
+    expect speech(sleeper).contains("another tab")
   }
 }
 
@@ -80,4 +81,14 @@ test "a tab that slept through work on another chronicle keeps that work, and it
   expect spouses(sleeper) == ["Lord Fopp"] and sleeper.is_enabled("Undo")
   sleeper.click("The Lean Years")
   expect spouses(sleeper) == ["Lady Rue"] and not speech(sleeper).contains("another tab")
+}
+
+test "a sleeping tab starts afresh if its save was erased, and carries on if it was garbled" {
+  (text, married) = each((none, 1), (some("garbled"), 4))
+  tab = open_tab("/")
+  choose(tab, ["Hint", "Hint"])
+  tab.store(:local, "shelf", text, is_heard: false)
+  choose(tab, ["Hint", "Hint"])
+  tab.reload()
+  expect spouses(tab).size == married
 }

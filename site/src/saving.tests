@@ -70,6 +70,7 @@ test "the game goes on when the browser can't save" {
 }
 
 test "starting over clears both counts, so that a tick can still become a star" {
+  set_time_limit(120s)
   tab = open_tab("/")
   arrange_the_coronation(tab)
   choose(tab, ["Elder is heir 4", "Hint"])

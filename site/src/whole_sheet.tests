@@ -36,7 +36,7 @@ fn open_printed(book: Book, plan: Plan) -> BrowserTab {
   var sheet = Sheet(), shelf = Shelf { last_opened: book.name }
   sheet.revise(plan)
   sheet.pull()
-  shelf.file(book.name, Sheet(), sheet, book.chronicle().puzzle)
+  expect shelf.file(book.name, Sheet(), sheet, book.chronicle().puzzle)
   tab = open_blank_tab()
   tab.store(:local, "shelf", json.encode(shelf))
   tab.visit("/")

@@ -39,21 +39,22 @@ pub fn Shelf.folio(self, name: Str) -> Folio {
   @folios.get(name) else Folio {}
 }
 
-// `seen` is the sheet that the player was looking at, which another tab may since have changed.
-pub fn Shelf.file(edit self, name: Str, seen: Sheet, sheet: Sheet, puzzle: Puzzle) {
+// `seen` is the sheet that the player was looking at. Returns false if another tab has changed it.
+pub fn Shelf.file(edit self, name: Str, seen: Sheet, sheet: Sheet, puzzle: Puzzle) -> Bool {
   // Work that the player hasn't seen is never written over.
-  spec is_up_to_date = (old @folio(name)).sheet == seen
-  claim if is_up_to_date { @folio(name).sheet == sheet } else { identical(self, old self) }
+  claim result == ((old @folio(name)).sheet == seen)
+  claim if result { @folio(name).sheet == sheet } else { identical(self, old self) }
 
   // An honor is never taken away, and the other chronicles are left alone.
-  claim if is_up_to_date {
+  claim if result {
     Int(@folio(name).best) == max(Int(honor_for(sheet, puzzle)), Int((old @folio(name)).best))
   }
 
   claim every other, folio in old @folios { other == name or @folios.get(other) == folio }
   claim every other, _ in @folios { other == name or (old @folios).has(other) }
 
-  if @folio(name).sheet != seen { return }
+  if @folio(name).sheet != seen { return false }
   (earned, best) = (honor_for(sheet, puzzle), @folio(name).best)
   @folios[name] = Folio { sheet, best: if Int(earned) > Int(best) { earned } else { best } }
+  true
 }

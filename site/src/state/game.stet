@@ -7,10 +7,13 @@ import ../rules/sheet { Sheet }
 import ../rules/shelf { Honor, Shelf, honor_for }
 import ../rules/solver { Advice }
 
-live saved = storage.slot("shelf", Shelf {}, on.outside_change: @earlier_plans.clear())
+live saved = storage.slot("shelf", Shelf {})
 
 pub var book = Book.from_name(@saved.value.last_opened) else Book.coronation
 var earlier_plans = History<Plan>.new()
+
+// The open sheet as this tab last left it, which is where the earlier plans lead up to.
+var expected = @saved.value.folio(@book.name).sheet
 
 pub live chronicle = @book.chronicle()
 pub live court = @chronicle.puzzle.court
@@ -19,13 +22,20 @@ pub live arranged = @attempt.plan
 pub live honor = honor_for(@attempt, @chronicle.puzzle)
 pub live is_won = @honor != :unearned
 pub live can_undo = @earlier_plans.can_undo()
+pub live is_changed_elsewhere = @attempt != @expected
 
 pub fn best_honor(of: Book) -> Honor { @saved.value.folio(of.name).best }
 
 pub fn open(chosen: Book) {
-  @earlier_plans.clear()
   @book = chosen
   @saved.change(it => it.last_opened = chosen.name)
+  catch_up()
+}
+
+// Takes the saved sheet as it is. Going back to an earlier plan would now erase other work.
+pub fn catch_up() {
+  @earlier_plans.clear()
+  @expected = @attempt
 }
 
 pub fn revise(plan: Plan) {
@@ -61,5 +71,6 @@ fn change(make_change: fn(edit Sheet)) {
 fn save(sheet: Sheet) {
   opened = @book
   seen = copy @attempt
-  @saved.change(it => it.file(opened.name, seen, sheet, opened.chronicle().puzzle))
+  is_filed = @saved.change(it => it.file(opened.name, seen, sheet, opened.chronicle().puzzle))
+  if is_filed { @expected = sheet }
 }

@@ -81,6 +81,14 @@ pub fn open(book: Book) {
   game.open(book)
 }
 
+task follow_other_tabs {
+  run while game.is_changed_elsewhere
+
+  put_everything_down()
+  topic.remark("This sheet was changed in another tab. Here it is as it now stands.")
+  game.catch_up()
+}
+
 fn put_everything_down() {
   press.halt()
   topic.clear()
