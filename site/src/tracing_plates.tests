@@ -35,3 +35,13 @@ test "a trail is put away by a second press, or by a change to the plan" {
   choose(tab, [plate, "Lord Huff"])
   expect tab.count(css(".traced")) == 0
 }
+
+test "the Founder's blue isn't put down to a spouse who has yet to be chosen" {
+  tab = open_tab("/")
+  plate = "Trace Robin the Elder's right plate"
+  tab.click(plate)
+  foretold = speech(tab)
+  choose(tab, ["Lord Fopp", plate])
+  expect speech(tab).starts_with("This plate came in with the Founder")
+  expect not foretold.contains("will come from whoever marries")
+}
