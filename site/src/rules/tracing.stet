@@ -2,7 +2,7 @@
 // works on a part of the tree that hasn't been printed yet.
 import ./dynasty { Place, heir_birth, person_at }
 import ./people { Court }
-import ./plan { Plan }
+import ./plan { Match, Plan, marriages }
 import ./plates { Ink, Side }
 
 // One plate in one person's hands.
@@ -66,4 +66,17 @@ pub proof fn trail_is_true(court: Court, plan: Plan, slot: Slot, step: Int) {
     trail_is_true(court, plan, slot, step - 1)
     source_held_the_plate(court, plan, trail(plan, slot)[step - 1])
   }
+}
+
+// A trail that's shown on an unfinished plan stays true, whoever fills the empty places.
+pub proof fn trail_is_no_guess(plan: Plan, filled: Plan, slot: Slot, step: Int) {
+  require every i in 0..marriages {
+    plan.matches[i] == filled.matches[i]
+      or plan.matches[i] == Match { ..filled.matches[i], spouse: none }
+  }
+
+  require 0 <= step < trail(plan, slot).size
+  claim trail(filled, slot).get(step) == trail(plan, slot)[step]
+
+  if step > 0 { trail_is_no_guess(plan, filled, slot, step - 1) }
 }
