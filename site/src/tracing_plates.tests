@@ -24,7 +24,8 @@ test "a plate that's in pencil is traced without giving away its ink" {
   tab.click("Trace Lady Lark's right plate")
   expect speech(tab) == "This pink plate came in with Lady Lark in generation II."
   tab.click("Trace Ellis the Elder's right plate")
-  expect speech(tab) == "This plate will come from whoever marries into generation III."
+  expect speech(tab)
+    == "Who brings this plate depends on whether a lord or a lady marries into generation III."
 }
 
 test "a trail is put away by a second press, or by a change to the plan" {
@@ -40,8 +41,8 @@ test "the Founder's blue isn't put down to a spouse who has yet to be chosen" {
   tab = open_tab("/")
   plate = "Trace Robin the Elder's right plate"
   tab.click(plate)
-  foretold = speech(tab)
+  expect speech(tab).ends_with("depends on whether a lord or a lady marries into generation I.")
+  expect tab.count(css(".traced")) == 1
   choose(tab, ["Lord Fopp", plate])
   expect speech(tab).starts_with("This plate came in with the Founder")
-  expect not foretold.contains("will come from whoever marries")
 }

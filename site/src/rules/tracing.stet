@@ -10,7 +10,12 @@ pub data Slot { place: Place, side: Side }
 
 pub fn is_outsider(place: Place) -> Bool { place.role == :spouse or place.generation == 1 }
 
-// Where the plate was a generation earlier, or none if its holder brought it in.
+// Which parent gives a child which plate isn't known until a lord or a lady fills the marriage.
+fn is_undecided(plan: Plan, place: Place) -> Bool {
+  not is_outsider(place) and plan.spouse(place.generation - 1) is none
+}
+
+// Where the plate's pipe starts, a generation earlier, or none if its holder brought it in.
 pub fn source(plan: Plan, slot: Slot) -> Slot? {
   claim (result is none) == is_outsider(slot.place)
 
@@ -26,10 +31,16 @@ pub fn source(plan: Plan, slot: Slot) -> Slot? {
   Slot { place: Place { generation, role }, side: birth.share() }
 }
 
-// Every hand that the plate has passed through, from this one back to whoever brought it in.
+// Every hand that the plate has passed through, from this one back to whoever brought it in, or
+// else to a child of an empty marriage.
 pub fn trail(plan: Plan, slot: Slot) -> List<Slot> {
-  claim result.size >= 1 and result[0] == slot and is_outsider(result[result.size - 1].place)
+  claim result.size >= 1 and result[0] == slot
+  claim if result.last() is some(end) {
+    is_outsider(end.place) or plan.matches[end.place.generation - 2].spouse is none
+  }
+
   claim every i in 1..result.size { source(plan, result[i - 1]) == result[i] }
+  claim every i in 0..result.size - 1 { not is_undecided(plan, result[i].place) }
   claim result.size <= slot.place.generation
   claim terminates
 
@@ -37,6 +48,7 @@ pub fn trail(plan: Plan, slot: Slot) -> List<Slot> {
   while source(plan, hands[hands.size - 1]) is some(earlier) {
     decreases hands[hands.size - 1].place.generation
 
+    if is_undecided(plan, hands[hands.size - 1].place) { break }
     hands.push(earlier)
   }
 
@@ -54,10 +66,11 @@ proof fn source_held_the_plate(court: Court, plan: Plan, slot: Slot) {
 }
 
 // The wiring and the inks are worked out separately, and agree: everyone on a plate's trail held
-// that ink, and a blue's trail ends at the founder.
+// that ink, it ends at whoever brought it in, and for a blue that's the founder.
 pub proof fn trail_is_true(court: Court, plan: Plan, slot: Slot, step: Int) {
   require 0 <= step < trail(plan, slot).size and ink_at(court, plan, slot) is not none
   claim ink_at(court, plan, trail(plan, slot)[step]) == ink_at(court, plan, slot)
+  claim if step == trail(plan, slot).size - 1 { is_outsider(trail(plan, slot)[step].place) }
   claim if step == trail(plan, slot).size - 1 and ink_at(court, plan, slot) == some(:blue) {
     trail(plan, slot)[step].place == Place { generation: 1, role: :born(:elder) }
   }

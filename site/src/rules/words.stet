@@ -5,7 +5,7 @@ import ./people { Person }
 import ./plan { Generation, Plan }
 import ./plates { Birth, Ink }
 import ./solver { Advice }
-import ./tracing { Slot, trail }
+import ./tracing { Slot, is_outsider, trail }
 
 const numerals: List<Text> = [
   "I", "II", "III", "IV", "V", "VI", "VII", "VIII", "IX", "X", "XI", "XII",
@@ -58,11 +58,12 @@ pub fn demand(need: Need) -> Text {
 pub fn provenance(plan: Plan, slot: Slot, ink: Ink?) -> Text {
   hands = trail(plan, slot)
   origin = hands[hands.size - 1].place
-  when = "generation {numeral(origin.generation)}"
-  if origin.role == :spouse and plan.spouse(origin.generation) is none {
-    return "This plate will come from whoever marries into {when}."
+  if not is_outsider(origin) {
+    vacancy = "generation {numeral(origin.generation - 1)}"
+    return "Who brings this plate depends on whether a lord or a lady marries into {vacancy}."
   }
 
+  when = "generation {numeral(origin.generation)}"
   plate = if ink is some(it) { "{it.name} plate" } else { "plate" }
   arrival = "This {plate} came in with {name(plan, origin)} in {when}"
   if hands.size == 1 { return "{arrival}." }

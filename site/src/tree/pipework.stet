@@ -24,7 +24,7 @@ pub view Pipework(marriage: Marriage) {
 view Length(pipe: Pipe, path: Str) {
   live ink = press.shown(pipe.from.place)?.plates.at(pipe.from.side)
   live is_printed = pipe.to.place.generation <= press.piped
-  live is_traced = topic.traced.has(pipe.to)
+  live is_traced = topic.traced.has(pipe.from) and topic.traced.has(pipe.to)
 
   <g
     class="pipe ink-{@ink?.name else "unknown"}"
