@@ -33,6 +33,15 @@ test "a hint fills an empty place, and says with whom" {
   expect spouses(tab) == ["Lord Bunting"]
 }
 
+test "a hint fills the one gap in a winning plan with someone who wins it" {
+  set_time_limit(120s)
+  tab = open_tab("/")
+  arrange_the_coronation(tab)
+  choose(tab, ["Send away Lady Nettle", "Hint"])
+  print_at_once(tab)
+  expect tab.texts(css(".verdict")) == ["✓", "✓", "✓"]
+}
+
 test "starting over asks first, and stops a press that's running" {
   tab = open_tab("/")
   choose(tab, ["Lord Fopp", "Lady Rue", "Start over", "Cancel"])
