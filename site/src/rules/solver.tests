@@ -50,6 +50,54 @@ test "advice leaves alone the marriages that could still win" (
   expect advise(puzzle, plan)?.marriage == gap
 }
 
+test "if filling a plan's gaps can win, advice changes nothing else" (
+  court: Court,
+  ranks: [u8; 12],
+  is_demanded: [Bool; 11],
+  is_gap: [Bool; 11],
+) {
+  set_time_limit(120s)
+  winner = following_the_blue(shuffled_plan(ranks, [Birth.elder; 11]))
+  puzzle = puzzle_around(court, winner, is_demanded)
+  var plan = copy winner
+  for i in 0..11 {
+    if is_gap[i] { plan.dismiss(i + 1) }
+  }
+
+  for _ in 0..is_gap.count(it => it) {
+    if advise(puzzle, plan) is some(advice) { advice.apply(edit plan) }
+  }
+
+  expect puzzle.is_fulfilled_by(plan)
+  for i in 0..11 { expect is_gap[i] or plan.matches[i] == winner.matches[i] }
+}
+
+test "if some way of mending its marriage wins at once, so does the advice" (
+  court: Court,
+  ranks: [u8; 12],
+  is_demanded: [Bool; 11],
+  slip: Advice,
+) {
+  set_time_limit(120s)
+  var plan = following_the_blue(shuffled_plan(ranks, [Birth.elder; 11]))
+  puzzle = puzzle_around(court, plan, is_demanded)
+  slip.apply(edit plan)
+  advice = advise(puzzle, plan) else return
+  is_one_step_away = Suitor.all.any(
+    spouse => Birth.all.any(successor => wins_at_once(puzzle, plan, Advice {
+      ..advice,
+      spouse,
+      successor,
+    }))
+  )
+  expect wins_at_once(puzzle, plan, advice) == is_one_step_away
+}
+
+fn wins_at_once(puzzle: Puzzle, take plan: Plan, advice: Advice) -> Bool {
+  advice.apply(edit plan)
+  puzzle.is_fulfilled_by(plan)
+}
+
 // Tries every way to finish a plan from this marriage down, and remembers nothing.
 fn can_be_finished(puzzle: Puzzle, plan: Plan, from: Int) -> Bool {
   is_sound =
