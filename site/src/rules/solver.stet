@@ -1,4 +1,4 @@
-// Searches for a way to fulfill a chronicle, keeping as much as it can of the top of a plan.
+// Searches for a way to fulfill a chronicle, and for advice that leads a player to one.
 import ./dynasty { child_of }
 import ./history { Puzzle, judge }
 import ./people { Person, Suitor, founder }
@@ -27,10 +27,27 @@ spec fn agree_above(marriage: Marriage, a: Plan, b: Plan) -> Bool {
   every i in 0..marriage - 1 { a.matches[i] == b.matches[i] }
 }
 
+// Keeps as much as it can of the top of the player's plan. If mending the next marriage and filling
+// the gaps is enough to win, it keeps all the rest too.
 pub fn solve(puzzle: Puzzle, wishes: Plan) -> Plan? {
   claim if result is some(plan) { puzzle.is_fulfilled_by(plan) }
 
-  var search = Search { puzzle, wishes }
+  winner = try find_win(puzzle, wishes, may_overrule: true)
+  flaw = wishes.first_difference(winner) else return winner
+  free = Suitor.all.filter(suitor => (wishes.marriage_of(suitor) else flaw) >= flaw)
+  for repair in options(wishes, flaw, free) {
+    var mended = copy wishes
+    repair.apply(edit mended)
+    if find_win(puzzle, mended, may_overrule: false) is some(gentler) { return gentler }
+  }
+
+  winner
+}
+
+fn find_win(puzzle: Puzzle, wishes: Plan, may_overrule: Bool) -> Plan? {
+  claim if result is some(plan) { puzzle.is_fulfilled_by(plan) }
+
+  var search = Search { puzzle, wishes, may_overrule }
   if not search.extend(founder) { return none }
   var plan = Plan()
   for step in search.steps { step.apply(edit plan) }
@@ -61,9 +78,11 @@ pub fn advise(puzzle: Puzzle, plan: Plan) -> Advice? {
   }
 }
 
+// Unless it may overrule the wishes, a search only fills their empty marriages.
 type Search {
   puzzle: Puzzle,
   wishes: Plan,
+  may_overrule: Bool,
   steps: List<Advice> = [],
   dead_ends: Set<(Int, Plates)> = Set(),
 }
@@ -74,7 +93,7 @@ fn Search.extend(edit self, heir: Person) -> Bool {
   position = (@spent(), heir.plates)
   if @dead_ends.has(position) { return false }
 
-  for step in @options(marriage) {
+  for step in @choices(marriage) {
     next = child_of(heir, @puzzle.court, step.spouse, step.successor)
     if @puzzle.crisis_in(marriage + 1) is some(crisis)
         and judge(crisis.need, next, step.successor) != :triumph {
@@ -90,13 +109,21 @@ fn Search.extend(edit self, heir: Person) -> Bool {
   false
 }
 
+fn Search.choices(self, marriage: Marriage) -> List<Advice> {
+  free = Suitor.all.filter(suitor => @steps.all(step => step.spouse != suitor))
+  if @may_overrule { return options(@wishes, marriage, free) }
+  match @wishes.spouse(marriage) {
+    some(spouse) => [Advice { marriage, spouse, successor: @wishes.successor(marriage) }]
+    none => options(@wishes, marriage, free.filter(suitor => @wishes.marriage_of(suitor) is none))
+  }
+}
+
 // The player's own choice comes first, and then the suitors who aren't wanted elsewhere.
-fn Search.options(self, marriage: Marriage) -> List<Advice> {
-  wished = @wishes.successor(marriage)
-  Suitor.all
-    .filter(suitor => @steps.all(step => step.spouse != suitor))
+fn options(wishes: Plan, marriage: Marriage, suitors: [Suitor]) -> List<Advice> {
+  wished = wishes.successor(marriage)
+  suitors
     .sorted_by(
-      suitor => (@wishes.spouse(marriage) != suitor, @wishes.marriage_of(suitor) is not none)
+      suitor => (wishes.spouse(marriage) != suitor, wishes.marriage_of(suitor) is not none)
     )
     .flat_map(spouse => [wished, wished.other()].map(successor => Advice {
       marriage,
