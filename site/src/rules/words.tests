@@ -1,6 +1,28 @@
+import ./sample_plans { shuffled_plan }
+
 test "a hint that calls off a later marriage says which" {
   var plan = Plan()
   plan.marry(9, :fopp)
   advice = Advice { marriage: 3, spouse: :fopp, successor: :elder }
   expect explain(advice, plan).contains("generation IX")
+}
+
+test "a hint that brings in a spouse names just the generations whose spouse it changes" (
+  ranks: [u8; 12],
+  is_gap: [Bool; 11],
+  advice: Advice,
+) {
+  var before = shuffled_plan(ranks, [Birth.elder; 11])
+  for i in 0..11 {
+    if is_gap[i] { before.dismiss(i + 1) }
+  }
+
+  if before.spouse(advice.marriage) == advice.spouse { return }
+  var after = copy before
+  advice.apply(edit after)
+  said = explain(advice, before).replace(",", " ").replace(".", " ")
+  for marriage in 1..=11 {
+    is_changed = after.spouse(marriage) != before.spouse(marriage)
+    expect said.contains("generation {numeral(marriage)} ") == is_changed
+  }
 }
