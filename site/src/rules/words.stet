@@ -84,6 +84,11 @@ pub fn explain(advice: Advice, plan: Plan) -> Text {
     return "The {child} had better be the heir of generation {numeral(advice.marriage + 1)}."
   }
 
-  "{advice.spouse.title()} marries into generation {numeral(advice.marriage)}, "
+  wedding = "{advice.spouse.title()} marries into generation {numeral(advice.marriage)}, "
     + "and their {child} carries on."
+  former = plan.marriage_of(advice.spouse) else return wedding
+  match plan.spouse(advice.marriage) {
+    some(displaced) => "{wedding} {displaced.title()} moves to generation {numeral(former)}."
+    none => "{wedding} That leaves generation {numeral(former)} unwed."
+  }
 }
