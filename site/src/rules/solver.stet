@@ -11,6 +11,12 @@ pub fn Advice.apply(self, edit plan: Plan) {
   claim is_followed(self, plan)
   claim if not is_married_above(self, old plan) { agree_above(@marriage, plan, old plan) }
 
+  // It alters no other heir, and no other marriage but the one that its spouse comes from.
+  claim every i, was in (old plan).matches {
+    spouse = if was.spouse == @spouse { (old plan).spouse(@marriage) } else { was.spouse }
+    i == @marriage - 1 or plan.matches[i] == Match { ..was, spouse }
+  }
+
   plan.marry(@marriage, @spouse)
   plan.choose_successor(@marriage, @successor)
 }
@@ -51,11 +57,15 @@ fn find_win(puzzle: Puzzle, wishes: Plan, may_overrule: Bool) -> Plan? {
   if not search.extend(founder) { return none }
   var plan = Plan()
   for step in search.steps { step.apply(edit plan) }
-  if puzzle.is_fulfilled_by(plan) { plan } else { none }
+  if not puzzle.is_fulfilled_by(plan) { panic("the search meets every crisis on its way") }
+  plan
 }
 
 // Sets right the first marriage that's empty, or from which there's no way to win.
 pub fn advise(puzzle: Puzzle, plan: Plan) -> Advice? {
+  // A player is never told that a losing plan needs no change.
+  claim (result is none) == puzzle.is_fulfilled_by(plan)
+
   // A hint changes something, takes nobody from the marriages above it, and is a step toward a win.
   claim if result is some(advice) {
     not is_followed(advice, plan) and not is_married_above(advice, plan)
@@ -69,11 +79,12 @@ pub fn advise(puzzle: Puzzle, plan: Plan) -> Advice? {
     }
   }
 
-  solution = try solve(puzzle, plan)
-  marriage = try plan.first_difference(solution)
+  if puzzle.is_fulfilled_by(plan) { return none }
+  solution = solve(puzzle, plan) else panic("every chronicle can be won")
+  marriage = plan.first_difference(solution) else panic("the solution wins, and the plan doesn't")
   Advice {
     marriage,
-    spouse: try solution.spouse(marriage),
+    spouse: solution.spouse(marriage) else panic("a winning plan has no gaps"),
     successor: solution.successor(marriage),
   }
 }
