@@ -40,6 +40,28 @@ test "a drag that's called off, or dropped on nothing, marries nobody" {
   expect spouses(tab) == ["Lady Rue"]
 }
 
+test "a suitor who's let go outside the window marries nobody" {
+  set_time_limit(120s)
+  tab = open_tab("/")
+  carry(tab, "Lady Rue", "Marriage 2")
+
+  // A test's pointer can't leave the window, so the window leaves it.
+  tab.resize(1280, 560)
+  expect tab.count(css(".carried")) == 1
+  tab.pointer_up()
+  expect spouses(tab).is_empty() and tab.count(css(".carried")) == 0
+}
+
+test "a suitor who's dropped on the timeline doesn't marry into the row behind it" {
+  set_time_limit(120s)
+  tab = open_tab("/")
+  tab.click("Go to generation 8")
+  wait(1s)
+  carry(tab, "Lady Rue", "Go to generation 5")
+  tab.pointer_up()
+  expect spouses(tab).is_empty()
+}
+
 test "a finger that rests on a suitor drags it, and doesn't scroll the sheet" {
   set_time_limit(120s)
   tab = open_blank_tab()
