@@ -1,5 +1,5 @@
 // Dragging a suitor, from the desk or from a marriage, to anywhere in a generation's row.
-import page
+import browser
 import extra/sortable/dragging
 import ../rules/people { Suitor }
 import ../rules/plan { Marriage, marriages }
@@ -20,14 +20,14 @@ pub live pointer = @drag.pointer
 
 pub fn begin(suitor: Suitor, event: PointerEvent) { @drag.begin(suitor, event.handle) }
 
+// Only what's showing counts, and not a row that's covered or outside the window.
 fn is_over(selector: Str) -> Bool {
-  box = page.rect(selector) else return false
-  0.0 <= @pointer.x - box.x < box.width and 0.0 <= @pointer.y - box.y < box.height
+  element = document.element_from_point(@pointer.x, @pointer.y) else return false
+  element.closest(selector) is not none
 }
 
 fn aim() {
   @target = none
-  if is_over("#desk") or is_over(".timeline") { return }
   for marriage in 1..=marriages {
     if is_over("#generation-{marriage}") { @target = marriage }
   }
