@@ -13,6 +13,15 @@ test "Undo takes back one change at a time, and skips presses that changed nothi
   expect spouses(tab).is_empty() and tab.is_disabled("Undo")
 }
 
+test "Undo's shortcut doesn't stop the press when there's nothing to undo" {
+  tab = open_tab("/")
+  tab.click("Hint")
+  tab.reload()
+  tab.click("Pull the lever")
+  tab.press("ctrl+z")
+  expect tab.is_disabled("Undo") and tab.is_visible("Skip ahead")
+}
+
 test "a hint mends the first mistake, and leaves a sound plan alone" {
   tab = open_tab("/")
   arrange_the_coronation(tab)
