@@ -99,6 +99,22 @@ test "changing a marriage stops the press, and nothing stale is printed afterwar
   expect noses(tab) == "Ns.........."
 }
 
+test "the press runs on through whatever neither changes the plan nor asks a question" {
+  tab = open_tab("/")
+  tab.click("Hint")
+  tab.reload()
+  tab.click("Pull the lever")
+  for control in [
+    "The Coronation", "Elder is heir 2", "Marriage 1", "Lord Bunting", "Go to generation 5",
+    "Sound",
+  ] {
+    for key in ["enter", "escape", "ctrl+z"] {
+      tab.press_in(control, key)
+      expect tab.is_visible("Skip ahead")
+    }
+  }
+}
+
 test "a double click on the lever doesn't skip the show" {
   tab = open_tab("/")
   tab.click("Lady Rue")
