@@ -61,6 +61,7 @@ pub fn take_hint() {
 }
 
 pub fn undo() {
+  if not game.can_undo { return }
   before = copy game.arranged
   put_everything_down()
   game.take_back()
