@@ -13,3 +13,21 @@ test "in a narrow window, Tab doesn't take the focus behind the desk" {
   expect tab.is_focused("Trace Jules the Elder's left plate")
   expect not tab.bounding_box(css(":focus")).overlaps(tab.bounding_box(css("#desk")))
 }
+
+test "the focus stays clear of the bars, going down the sheet and back up" {
+  set_time_limit(120s)
+  (width, height) = each((1280, 800), (800, 1000), (390, 800), (740, 360))
+  tab = open_tab("/")
+  tab.resize(width, height)
+
+  // The page then scrolls at once, so that there's nothing to wait for.
+  tab.set_reduced_motion(true)
+  tab.focus("Marriage 1")
+  for key in ["tab", "shift+tab"] {
+    for _ in 0..28 {
+      tab.press(key)
+      focused = tab.bounding_box(css(":focus"))
+      expect not tab.bounding_boxes(css(".timeline, #desk")).any(bar => bar.overlaps(focused))
+    }
+  }
+}
