@@ -31,3 +31,11 @@ test "the focus stays clear of the bars, going down the sheet and back up" {
     }
   }
 }
+
+test "on a phone that's held sideways, the answer about a plate is on the screen" {
+  tab = open_tab("/")
+  tab.resize(844, 390)
+  tab.click("Trace the Founder's left plate")
+  answer = tab.bounding_box(css(".speech", showing: "came in with the Founder"))
+  expect answer.y + answer.height <= 390
+}
