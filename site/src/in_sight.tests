@@ -39,3 +39,20 @@ test "on a phone that's held sideways, the answer about a plate is on the screen
   answer = tab.bounding_box(css(".speech", showing: "came in with the Founder"))
   expect answer.y + answer.height <= 390
 }
+
+test "all that's on the desk shows at once, in a window of any usual shape" {
+  set_time_limit(120s)
+  tab = open_tab("/")
+  for (width, height) in [
+    (1920, 1080), (1366, 640), (1280, 580), (1280, 570), (1024, 500), (844, 390), (740, 360),
+    (667, 330), (800, 1000), (390, 800), (320, 568),
+  ] {
+    tab.resize(width, height)
+    parts = tab.bounding_boxes(css(".suitor, .tool, .speech, .lever"))
+    for part in parts {
+      expect part.x >= 0 and part.x + part.width <= F64(width)
+      expect part.y >= 0 and part.y + part.height <= F64(height)
+      expect parts.count(other => other.overlaps(part)) == 1
+    }
+  }
+}
