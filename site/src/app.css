@@ -48,3 +48,8 @@ main::after {
     border-top: 2px solid;
   }
 }
+
+/* In a short window it stays at the side, with a phone's smaller parts. */
+@media (height < 36rem) and (orientation: landscape) {
+  .desk { gap: 0.3rem; padding: 0.2rem 0.5rem 0.4rem }
+}

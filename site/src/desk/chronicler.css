@@ -23,7 +23,13 @@ svg { width: 100%; overflow: visible; transform-origin: bottom }
 
 @keyframes declaim { to { rotate: -5deg; scale: 1 1.05 } }
 
-@media (width < 56rem) and (orientation: portrait) {
-  .chronicler { grid-area: 2 / 1 / 3 / -1; grid-template-columns: 2.6rem 1fr; height: 3.6rem }
+@media (width < 56rem) and (orientation: portrait), (height < 36rem) {
+  .chronicler {
+    grid-area: 2 / 1 / 3 / -1;
+    grid-template-columns: 2.6rem 1fr;
+    flex-basis: 2rem;
+    height: 3.6rem;
+  }
+
   .speech { padding: 0.2rem 0.5rem; font-size: 0.8rem }
 }

@@ -33,7 +33,7 @@ svg { display: block; width: 100%; stroke: var(--ink); stroke-width: 2; stroke-l
 
 @keyframes turn { to { rotate: 360deg } }
 
-@media (width < 56rem) and (orientation: portrait) {
+@media (width < 56rem) and (orientation: portrait), (height < 36rem) {
   .lever { grid-template-columns: 2.8rem 1fr; gap: 0.2rem; padding-right: 0; box-shadow: 2px 2px 0 }
   strong { font-size: 1.05rem }
   small { font-size: 0.62rem }

@@ -41,10 +41,15 @@ h2 small { font-size: 0.85rem; font-weight: normal; font-style: italic }
   pointer-events: none;
 }
 
-@media (width < 56rem) and (orientation: portrait) {
+@media (width < 56rem) and (orientation: portrait), (height < 36rem) {
   .suitors { grid-column: 1 / -1; gap: 0.5rem }
   .bench { grid-template-columns: repeat(6, minmax(0, 1fr)); gap: 2px }
   h2, h2 small { border: 0; font-size: 0.75rem }
   .suitor { font-size: min(2.2vw, 0.85rem) }
   .dowry { gap: 0; margin-inline: 0 }
+}
+
+@media (height < 36rem) and (orientation: landscape) {
+  .suitors { grid-template-columns: 1fr; gap: 0 }
+  .suitor { font-size: 0.65rem }
 }
