@@ -1,5 +1,7 @@
 import ../rules/chronicle { Chronicle }
+import ../rules/dynasty { heirs }
 import ../rules/history { Crisis }
+import ../rules/plan { Plan }
 
 pub const tale = Chronicle(
   title: "The Lean Years",
@@ -50,3 +52,11 @@ pub const tale = Chronicle(
     },
   ],
 )
+
+// The ending is true of every win. Each Nose takes a spouse's pink, so there's none for a fifth.
+pub proof fn is_won_with_just_four_noses(plan: Plan) {
+  require tale.puzzle.is_fulfilled_by(plan)
+  claim every generation in 2..=12 {
+    heirs(tale.puzzle.court, plan)[generation - 1].has_nose() == (generation is 3 | 4 | 8 | 12)
+  }
+}

@@ -1,5 +1,7 @@
 import ../rules/chronicle { Chronicle }
+import ../rules/dynasty { heirs }
 import ../rules/history { Crisis }
+import ../rules/plan { Plan }
 
 pub const tale = Chronicle(
   title: "The Pink Season",
@@ -58,3 +60,11 @@ pub const tale = Chronicle(
     },
   ],
 )
+
+// The ending is true of every win.
+pub proof fn is_won_with_no_other_nose(plan: Plan) {
+  require tale.puzzle.is_fulfilled_by(plan)
+  claim every generation in [2, 5, 7, 10, 11] {
+    not heirs(tale.puzzle.court, plan)[generation - 1].has_nose()
+  }
+}
