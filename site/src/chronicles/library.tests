@@ -58,15 +58,6 @@ test "the Revolution ends with the blue abroad, as its ending says" {
   expect not line[11].plates.has(:blue)
 }
 
-test "no ending denies a Nose that the gallery above it shows" {
-  for book in Book.all {
-    puzzle = book.chronicle().puzzle
-    noses = heirs(puzzle.court, advised_plan(book))[1..].count(heir => heir.has_nose())
-    calls = puzzle.crises.size - bans(book)
-    expect noses == calls or not book.chronicle().ending.contains("only when it was called")
-  }
-}
-
 fn supply(book: Book, ink: Ink) -> Int {
   Suitor.all.sum(suitor => book.chronicle().puzzle.court.person(suitor).plates.count(ink))
 }

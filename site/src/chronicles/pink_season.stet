@@ -6,7 +6,7 @@ import ../rules/plan { Plan }
 pub const tale = Chronicle(
   title: "The Pink Season",
   preface: "Now everybody who is anybody is pink, and the trouble is keeping the Nose in. Worse, history has begun to care which child gets it.",
-  ending: "Through an age of shameless pink, the Nose came only when it was called.",
+  ending: "Through an age of shameless pink, the Nose often came uninvited, but never when it was unwelcome.",
   lords: [:both, :both, :left, :both, :right, :both],
   ladies: [:left, :both, :both, :right, :both, :left],
   crises: [
@@ -61,10 +61,8 @@ pub const tale = Chronicle(
   ],
 )
 
-// The ending is true of every win.
-pub proof fn is_won_with_no_other_nose(plan: Plan) {
+// The ending is true of every win. The four bans leave one blank for the five heirs with no crisis.
+pub proof fn is_won_only_with_uninvited_noses(plan: Plan) {
   require tale.puzzle.is_fulfilled_by(plan)
-  claim every generation in [2, 5, 7, 10, 11] {
-    not heirs(tale.puzzle.court, plan)[generation - 1].has_nose()
-  }
+  claim [2, 5, 7, 10, 11].count(it => heirs(tale.puzzle.court, plan)[it - 1].has_nose()) >= 4
 }
