@@ -1,7 +1,9 @@
-import ../rules/dynasty { heirs }
-import ../rules/people { Suitor }
+import random
+import ../rules/dynasty { child_of, heirs }
+import ../rules/history { Puzzle, judge }
+import ../rules/people { Person, Suitor }
 import ../rules/plan { Plan }
-import ../rules/plates { Birth, Ink }
+import ../rules/plates { Birth, Ink, Plates }
 import ../rules/sample_plans { shuffled_plan }
 import ../rules/solver { advise }
 
@@ -38,6 +40,61 @@ test "hints rescue any plan for any chronicle" (
   }
 
   expect puzzle.is_fulfilled_by(plan) and advise(puzzle, plan) is none
+}
+
+// A plain search, which never takes one suitor for another. `wed` has a bit for each who's married.
+fn can_win(
+  puzzle: Puzzle,
+  generation: Int,
+  heir: Person,
+  wed: Int,
+  edit known: Map<(Int, Plates), Bool>,
+) -> Bool {
+  if generation == 12 { return true }
+  if known.get((wed, heir.plates)) is some(answer) { return answer }
+  var is_found = false
+  for suitor in Suitor.all {
+    bit = 1 << Int(suitor)
+    for birth in Birth.all {
+      if is_found or (wed & bit) != 0 { break }
+      child = child_of(heir, puzzle.court, suitor, birth)
+      is_found = puzzle.crises.all(
+        it => it.generation != generation + 1 or judge(it.need, child, birth) == :triumph
+      ) and can_win(puzzle, generation + 1, child, wed | bit, edit known)
+    }
+  }
+
+  known[(wed, heir.plates)] = is_found
+  is_found
+}
+
+fn first_hopeless(puzzle: Puzzle, plan: Plan, edit known: Map<(Int, Plates), Bool>) -> Int? {
+  line = heirs(puzzle.court, plan)
+  var wed = 0
+  for marriage in 1..=11 {
+    wed += (1 << Int(plan.spouse(marriage) else panic("the plan is full")))
+    if puzzle.crisis_in(marriage + 1) is some(it) and puzzle.verdict(plan, it) != some(:triumph) {
+      return marriage
+    }
+
+    if not can_win(puzzle, marriage + 1, line[marriage], wed, edit known) { return marriage }
+  }
+
+  none
+}
+
+test "in each chronicle, a hint is about the first hopeless marriage, however early that is" {
+  set_time_limit(120s)
+  puzzle = each(Book.all).chronicle().puzzle
+  var known = Map<(Int, Plates), Bool>(), rng = random.new(1), ranks: [u8; 12] = [0; 12]
+  for _ in 0..20 {
+    for edit rank in ranks { rank = u8(rng.below(256)) }
+    var plan = shuffled_plan(ranks, [Birth.all[rng.below(2)]; 11])
+    while advise(puzzle, plan) is some(advice) {
+      expect first_hopeless(puzzle, plan, edit known) == advice.marriage
+      advice.apply(edit plan)
+    }
+  }
 }
 
 test "no generation has two crises, since the sheet has room for only one" {
