@@ -36,6 +36,8 @@ fn press_key(event: KeyEvent) {
 }
 
 view Page() {
+  // A drag cancels a finger's moves by itself, but Chromium only lets it if something was already
+  // listening for them when the finger came down. That's why `on.touchmove` is needed.
   <div
     class="page light"
     on.keydown={press_key(event)}
