@@ -83,7 +83,9 @@ test "if some way of mending its marriage wins at once, so does the advice" (
   puzzle = puzzle_around(court, plan, is_demanded)
   slip.apply(edit plan)
   advice = advise(puzzle, plan) else return
-  is_one_step_away = Suitor.all.any(
+  above = plan.matches[..advice.marriage - 1].filter_map(it => it.spouse)
+  free = Suitor.all.filter(suitor => not above.has(suitor))
+  is_one_step_away = free.any(
     spouse => Birth.all.any(successor => wins_at_once(puzzle, plan, Advice {
       ..advice,
       spouse,
