@@ -1,5 +1,5 @@
 import test_tabs { css, open_tab, wait }
-import ./playing { arrange_the_coronation, choose, print_at_once, spouses }
+import ./playing { arrange_the_coronation, choose, noses, print_at_once, speech, spouses }
 
 with test_tabs
 
@@ -79,4 +79,30 @@ test "Undo takes back a hint's change, but neither the hint nor a pull comes off
   arrange_the_coronation(tab)
   print_at_once(tab)
   expect tab.has_text(css(".score"), "Printed in 2 pulls, with 1 hint. One pull")
+}
+
+test "crowning the other child after a disaster takes a second pull, and earns no star" {
+  tab = open_tab("/")
+  arrange_the_coronation(tab)
+  tab.click("Younger is heir 12")
+  print_at_once(tab)
+  expect tab.texts(css("#generation-12 .stamp")) == ["Disaster!"]
+  tab.click("Elder is heir 12")
+  expect noses(tab) == "NssNNssNsNs." and tab.count(css(".seal, .colophon")) == 0
+  tab.click("Pull the lever")
+  wait(2s)
+  expect speech(tab).starts_with("Triumph! The crown descends")
+  tab.click("Skip ahead")
+  expect tab.has_text(css(".score"), "Printed in 2 pulls, with 0 hints. One pull")
+  expect tab.texts(css(".seal")) == ["✓"]
+}
+
+test "Undo doesn't turn a printed disaster into a star" {
+  tab = open_tab("/")
+  arrange_the_coronation(tab)
+  choose(tab, ["Younger is heir 12", "Pull the lever", "Undo"])
+  expect tab.attribute("Elder is heir 12", "aria-pressed") == "true"
+  expect noses(tab) == "NssNNssNsNs." and tab.count(css(".seal, .colophon")) == 0
+  print_at_once(tab)
+  expect noses(tab) == "NssNNssNsNsN" and tab.texts(css(".seal")) == ["✓"]
 }
