@@ -16,6 +16,8 @@ pub type Sheet {
   // Nothing takes back a pull or a hint, and nobody gets into ink without a pull being counted.
   claim every method { @pulls >= old @pulls and @hints >= old @hints }
   claim every method { @printed <= old @printed or @pulls > old @pulls }
+  // Only a counted pull puts a whole plan in ink, so a printed loss can't be edited into a win.
+  claim every method { @printed < 12 or @plan == old @plan or @pulls > old @pulls }
 
 pub Sheet is Json
 
