@@ -62,13 +62,15 @@ test "a second pull costs the star, even with no hints" {
   expect tab.texts(css(".seal")) == ["✓"]
 }
 
-test "a hint that crowns the other child costs the star, though it needs no second pull" {
+test "a hint that crowns the other child needs a second pull too" {
   tab = open_tab("/")
   arrange_the_coronation(tab)
   tab.click("Younger is heir 12")
   print_at_once(tab)
   tab.click("Hint")
-  expect tab.has_text(css(".score"), "Printed in 1 pull, with 1 hint. One pull")
+  expect noses(tab) == "NssNNssNsNs." and tab.count(css(".seal")) == 0
+  print_at_once(tab)
+  expect tab.has_text(css(".score"), "Printed in 2 pulls, with 1 hint. One pull")
   expect tab.texts(css(".seal")) == ["✓"]
 }
 

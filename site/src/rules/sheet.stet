@@ -2,7 +2,7 @@
 import json { Json }
 import ./dynasty { Place, heir_birth, person_at }
 import ./people { Court, Person }
-import ./plan { Generation, Marriage, Plan }
+import ./plan { Generation, Marriage, Plan, marriages }
 import ./plates { Birth }
 
 pub type Sheet {
@@ -36,7 +36,7 @@ pub fn Sheet.pull(edit self) {
   @printed = @plan.reach()
 }
 
-// A hint can win a sheet that's already printed, so its plan never arrives without its cost.
+// A hint's plan never arrives without its cost.
 pub fn Sheet.take_hint(edit self, advised: Plan) {
   claim @plan == advised and @hints == (old @hints) + 1 and @pulls == old @pulls
   claim every court: Court { has_same_children(court, old @plan, advised, @printed) }
@@ -45,18 +45,22 @@ pub fn Sheet.take_hint(edit self, advised: Plan) {
   @hints += 1
 }
 
-// Takes a new plan, and puts back into pencil whoever now has a different ancestor.
+// Takes a new plan, and puts back into pencil whoever now has a different ancestor. The last
+// generation has no descendants to reprint, so a new heir puts it into pencil itself.
 pub fn Sheet.revise(edit self, plan: Plan) {
   claim @plan == plan and @pulls == old @pulls and @hints == old @hints
   claim @printed <= old @printed
   claim every marriage in 1..@printed { is_same_couple(old @plan, plan, marriage) }
-  claim @printed == old @printed or not is_same_couple(old @plan, plan, @printed)
+  claim @printed == old @printed
+    or not is_same_couple(old @plan, plan, @printed)
+    or (@printed == 11 and heir_birth(old @plan, 12) != heir_birth(plan, 12))
 
   // No child stays in ink with plates or a face that the new plan wouldn't give it.
   claim every court: Court { has_same_children(court, old @plan, plan, @printed) }
 
   var kept: Generation = 1
   while kept < @printed and is_same_couple(@plan, plan, kept) { kept += 1 }
+  if plan.successor(marriages) != @plan.successor(marriages) { kept = min(kept, marriages) }
   prove every court: Court { has_same_children(court, @plan, plan, kept) } by {
     same_couples_have_same_children(court, @plan, plan, kept)
   }

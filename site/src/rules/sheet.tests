@@ -20,6 +20,15 @@ test "a new spouse erases their children, but a new heir stays in ink" {
   expect sheet.printed == 5
 }
 
+test "a new heir stays in ink in every generation but the last" {
+  marriage = each(1..=11)
+  var plan = shuffled_plan([0; 12], [Birth.elder; 11])
+  var sheet = printed_sheet(plan)
+  plan.choose_successor(marriage, :younger)
+  sheet.revise(plan)
+  expect sheet.printed == if marriage == 11 { 11 } else { marriage + 1 }
+}
+
 test "a change never alters a child who stays in ink" (
   court: Court,
   ranks: [u8; 12],
