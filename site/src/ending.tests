@@ -27,6 +27,25 @@ test "the score counts pulls and hints, but not a reprint or a hint that changed
   expect tab.has_text(css(".score"), "Printed in 2 pulls, with 1 hint. One pull")
 }
 
+test "a hint that confirms a winning plan costs the star, and is free once the sheet is won" {
+  set_time_limit(120s)
+  tab = open_tab("/")
+  arrange_the_coronation(tab)
+  arranged = spouses(tab)
+  tab.click("Hint")
+  expect spouses(tab) == arranged and noses(tab) == "N..........."
+  print_at_once(tab)
+  expect tab.has_text(css(".score"), "Printed in 1 pull, with 1 hint. One pull")
+  tab.click("Hint")
+  expect speech(tab) == "I wouldn't change a thing."
+  expect tab.has_text(css(".score"), "Printed in 1 pull, with 1 hint. One pull")
+  choose(tab, ["Start over", "Tear it up"])
+  expect tab.texts(css(".seal")) == ["✓"]
+  arrange_the_coronation(tab)
+  print_at_once(tab)
+  expect tab.texts(css(".seal")) == ["★"]
+}
+
 test "a failed dynasty lists just the crises that went wrong" {
   tab = open_tab("/")
   arrange_the_coronation(tab)
