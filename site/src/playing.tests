@@ -1,5 +1,24 @@
 // Steps and readings that the page tests share.
-import test_tabs { BrowserTab, css }
+import json
+import test_tabs { BrowserTab, css, open_blank_tab }
+import ./chronicles/library { Book }
+import ./rules/sheet { Sheet }
+import ./rules/shelf { Shelf }
+
+pub fn open_sheet(book: Book, sheet: Sheet) -> BrowserTab {
+  var shelf = Shelf { last_opened: book.name }
+  expect shelf.file(book.name, Sheet(), sheet, book.chronicle().puzzle)
+  tab = open_blank_tab()
+  tab.store(:local, "shelf", json.encode(shelf))
+  tab.visit("/")
+  tab
+}
+
+pub fn saved_text(tab: BrowserTab) -> Text {
+  tab.stored(:local, "shelf") else panic("nothing was saved")
+}
+
+pub fn saved_shelf(tab: BrowserTab) -> Shelf { json.decode<Shelf>(saved_text(tab)) }
 
 pub fn choose(tab: BrowserTab, suitors: [Str]) {
   for suitor in suitors { tab.click(suitor) }

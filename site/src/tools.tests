@@ -1,5 +1,9 @@
 import test_tabs { css, open_tab }
-import ./playing { arrange_the_coronation, choose, noses, print_at_once, speech, spouses }
+import ./playing {
+  arrange_the_coronation, choose, noses, open_sheet, print_at_once, saved_shelf, speech, spouses,
+}
+import ./rules/sample_plans { coronation_winner }
+import ./rules/sheet { Sheet }
 
 with test_tabs
 
@@ -49,6 +53,32 @@ test "a hint fills the one gap in a winning plan with someone who wins it" {
   choose(tab, ["Send away Lady Nettle", "Hint"])
   print_at_once(tab)
   expect tab.texts(css(".verdict")) == ["✓", "✓", "✓"]
+}
+
+type Draft = winning | unfinished | losing
+
+test "every hint is counted, except on a sheet that's already won" {
+  set_time_limit(120s)
+  (draft, is_printed) = (each(Draft.all), each(false, true))
+  var plan = coronation_winner(), sheet = Sheet()
+  if draft == :unfinished { plan.dismiss(11) }
+  if draft == :losing { plan.choose_successor(11, :younger) }
+  sheet.revise(plan)
+  if is_printed { sheet.pull() }
+  tab = open_sheet(:coronation, sheet)
+  choose(tab, ["Hint", "Hint"])
+  after = saved_shelf(tab).folio("coronation").sheet
+  expect after.hints == if draft == :winning and is_printed { 0 } else { 2 }
+  expect after.pulls == sheet.pulls
+
+  // A hint that finds nothing to change is no step for Undo.
+  if draft == :winning {
+    expect (after.plan, after.printed) == (plan, sheet.printed)
+  } else {
+    tab.click("Undo")
+  }
+
+  expect tab.is_disabled("Undo")
 }
 
 test "starting over asks first, and stops a press that's running" {

@@ -1,8 +1,7 @@
 // Reads back the whole tree, and compares it with a plain model of README.md's rules. The model
 // calls none of the code that works out or judges a dynasty.
-import json
 import random
-import test_tabs { BrowserTab, css, open_blank_tab }
+import test_tabs { BrowserTab, css }
 import ./chronicles/library { Book }
 import ./playing
 import ./rules/history { Need }
@@ -11,7 +10,6 @@ import ./rules/plan { Marriage, Plan }
 import ./rules/plates { Birth }
 import ./rules/sample_plans { following_the_blue, shuffled_plan }
 import ./rules/sheet { Sheet }
-import ./rules/shelf { Shelf }
 
 with test_tabs
 
@@ -33,14 +31,10 @@ fn is_satisfied(need: Need, inks: [Text], birth: Birth) -> Bool {
 }
 
 fn open_printed(book: Book, plan: Plan) -> BrowserTab {
-  var sheet = Sheet(), shelf = Shelf { last_opened: book.name }
+  var sheet = Sheet()
   sheet.revise(plan)
   sheet.pull()
-  expect shelf.file(book.name, Sheet(), sheet, book.chronicle().puzzle)
-  tab = open_blank_tab()
-  tab.store(:local, "shelf", json.encode(shelf))
-  tab.visit("/")
-  tab
+  playing.open_sheet(book, sheet)
 }
 
 fn expect_sitter(tab: BrowserTab, generation: Int, role: Str, inks: [Text]) {

@@ -24,3 +24,13 @@ pub fn following_the_blue(take plan: Plan) -> Plan {
 
   plan
 }
+
+// The plan that `playing.arrange_the_coronation` enters.
+pub fn coronation_winner() -> Plan {
+  spouses: List<Suitor> = [
+    :nettle, :crumb, :lark, :mallow, :dimsey, :bunting, :pippin, :quince, :fopp, :rue, :gannet,
+  ]
+  var plan = Plan()
+  for i, spouse in spouses { plan.marry(i + 1, spouse) }
+  following_the_blue(plan)
+}
