@@ -15,11 +15,11 @@ test "a win ends in a gallery of the heirs, and leads on to the next chronicle" 
   expect spouses(tab).is_empty() and tab.is_visible("The Truffle Famine")
 }
 
-test "the score counts pulls and hints, but not a reprint or a hint that changed nothing" {
+test "the score counts pulls and hints, but not a reprint or a hint on a won sheet" {
   tab = open_tab("/")
   arrange_the_coronation(tab)
-  tab.click("Hint")
   print_at_once(tab)
+  tab.click("Hint")
   print_at_once(tab)
   expect tab.texts(css(".score")) == ["Printed in 1 pull, with 0 hints. ★ A flawless edition!"]
   choose(tab, ["Elder is heir 4", "Hint"])

@@ -60,6 +60,11 @@ pub fn take_hint(advice: Advice) {
   change(sheet => sheet.take_hint(plan))
 }
 
+// To be told that a plan wins is a hint too, unless the press has already said so.
+pub fn confirm_plan() {
+  if not @is_won { change(sheet => sheet.take_hint(@arranged)) }
+}
+
 pub fn pull() { change(sheet => sheet.pull()) }
 
 fn change(make_change: fn(edit Sheet)) {

@@ -50,6 +50,7 @@ pub fn choose_successor(marriage: Marriage, birth: Birth) {
 pub fn take_hint() {
   put_everything_down()
   advice = advise(game.chronicle.puzzle, game.arranged) else {
+    game.confirm_plan()
     topic.remark("I wouldn't change a thing.")
     return
   }
