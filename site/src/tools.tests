@@ -17,6 +17,19 @@ test "Undo takes back one change at a time, and skips presses that changed nothi
   expect spouses(tab).is_empty() and tab.is_disabled("Undo")
 }
 
+test "Undo puts back the ink that a stray press took, even after another pull" {
+  set_time_limit(120s)
+  tab = open_tab("/")
+  arrange_the_coronation(tab)
+  print_at_once(tab)
+  choose(tab, ["Younger is heir 2", "Undo"])
+  expect noses(tab) == "NssNNssNsNsN"
+  expect tab.texts(css(".score")) == ["Printed in 1 pull, with 0 hints. ★ A flawless edition!"]
+  choose(tab, ["Younger is heir 2", "Pull the lever", "Undo"])
+  expect noses(tab) == "NssNNssNsNsN" and tab.texts(css(".seal")) == ["★"]
+  expect tab.has_text(css(".score"), "Printed in 2 pulls, with 0 hints. One pull")
+}
+
 test "Undo's shortcut doesn't stop the press when there's nothing to undo" {
   tab = open_tab("/")
   tab.click("Hint")
