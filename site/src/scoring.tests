@@ -1,0 +1,104 @@
+// Plays generated moves, and compares the sheet with a plain model of README.md's rules for ink,
+// pulls, hints and honors. The model calls none of Sheet's or Shelf's code.
+import test_tabs { BrowserTab, css }
+import ./chronicles/coronation
+import ./playing { open_sheet, saved_shelf }
+import ./rules/plan { Plan }
+import ./rules/sample_plans { coronation_winner }
+import ./rules/sheet { Sheet }
+import ./rules/shelf { Honor }
+
+with test_tabs
+
+// A text for each generation that can be printed, which names all that its print depends on.
+fn impressions(plan: Plan) -> List<Text> {
+  var found: List<Text> = ["founder"], ancestry = "founder"
+  for i, arranged in plan.matches {
+    ancestry.add(" {(arranged.spouse else break).name}")
+    found.push(if i == 10 { "{ancestry} {arranged.successor.name}" } else { ancestry })
+    ancestry.add(" {arranged.successor.name}")
+  }
+
+  found
+}
+
+type Model {
+  plan: Plan,
+  ink: List<Text> = ["founder"],
+  earlier: List<(Plan, List<Text>)> = [],
+  pulls: Int = 0,
+  hints: Int = 0,
+  best: Honor = :unearned,
+}
+
+fn Model.is_won(self) -> Bool {
+  @ink.size == 12 and coronation.tale.puzzle.is_fulfilled_by(@plan)
+}
+
+fn Model.change(edit self, plan: Plan) {
+  if plan == @plan { return }
+  @earlier.push((@plan, @ink))
+  @plan = plan
+  @ink.retain(it => impressions(plan).has(it))
+}
+
+fn Model.undo(edit self) {
+  (plan, ink) = @earlier.pop() else return
+  @ink = impressions(plan).filter(it => ink.has(it) or @ink.has(it))
+  @plan = plan
+}
+
+// Nothing but a counted pull earns an honor.
+fn Model.pull(edit self) {
+  if @ink == impressions(@plan) { return }
+  @ink = impressions(@plan)
+  @pulls += 1
+  if @is_won() and @best == :unearned {
+    @best = if @pulls == 1 and @hints == 0 { :flawless } else { :fulfilled }
+  }
+}
+
+// There are few, so that a plan often comes round again.
+type Move = pull | undo | hint | switch_second | switch_eleventh | switch_twelfth | send_away
+
+fn switch_heir(tab: BrowserTab, generation: Int) {
+  tab.click(css("#generation-{generation} .spare"))
+}
+
+fn play(tab: BrowserTab, move: Move) {
+  dismiss = css("#generation-10 .dismiss")
+  match move {
+    :pull => playing.print_at_once(tab)
+    :undo => tab.press("ctrl+z")
+    :hint => tab.click("Hint")
+    :switch_second => switch_heir(tab, 2)
+    :switch_eleventh => switch_heir(tab, 11)
+    :switch_twelfth => switch_heir(tab, 12)
+    :send_away => if tab.count(dismiss) == 1 { tab.click(dismiss) }
+  }
+}
+
+fn compare_with_model(moves: [Move]) {
+  var model = Model { plan: coronation_winner() }, start = Sheet()
+  start.revise(model.plan)
+  tab = open_sheet(:coronation, start)
+  for move in moves {
+    play(tab, move)
+    folio = saved_shelf(tab).folio("coronation")
+    if move == :hint and not model.is_won() { model.hints += 1 }
+    match move {
+      :pull => model.pull()
+      :undo => model.undo()
+      else => model.change(folio.sheet.plan)
+    }
+
+    expect folio.sheet.plan == model.plan and tab.count(css(".stop.inked")) == model.ink.size
+    expect (folio.sheet.pulls, folio.sheet.hints) == (model.pulls, model.hints)
+    expect folio.best == model.best
+  }
+}
+
+test "ink, counts and honors follow the rules through any moves, and back" (moves: [Move; 10]) {
+  set_time_limit(120s)
+  compare_with_model(moves + List.filled(5, Move.undo))
+}
