@@ -102,3 +102,11 @@ test "ink, counts and honors follow the rules through any moves, and back" (move
   set_time_limit(120s)
   compare_with_model(moves + List.filled(5, Move.undo))
 }
+
+test "Undo keeps later ink that's still true, and reaches back past hints and pulls" {
+  set_time_limit(120s)
+  compare_with_model([
+    :switch_eleventh, :pull, :undo, :pull, :switch_twelfth, :hint, :hint, :switch_second, :pull,
+    :undo, :undo, :undo, :hint,
+  ])
+}

@@ -13,11 +13,14 @@ pub type Sheet {
 }
   // Nobody is printed without both parents.
   claim @printed <= @plan.reach()
-  // Nothing takes back a pull or a hint, and nobody gets into ink without a pull being counted.
+  // Nothing takes back a pull or a hint.
   claim every method { @pulls >= old @pulls and @hints >= old @hints }
-  claim every method { @printed <= old @printed or @pulls > old @pulls }
-  // Only a counted pull puts a whole plan in ink, so a printed loss can't be edited into a win.
-  claim every method { @printed < 12 or @plan == old @plan or @pulls > old @pulls }
+  // Nobody gets into ink without a pull being counted. Undo only puts back ink that was there.
+  claim every method except [go_back_to] { @printed <= old @printed or @pulls > old @pulls }
+  // Nor does a whole plan, so a printed loss can't be edited into a win.
+  claim every method except [go_back_to] {
+    @printed < 12 or @plan == old @plan or @pulls > old @pulls
+  }
 
 pub Sheet is Json
 
@@ -67,6 +70,24 @@ pub fn Sheet.revise(edit self, plan: Plan) {
 
   @printed = kept
   @plan = plan
+}
+
+// Undo brings back an earlier sheet's plan and all its ink, but not its counts.
+pub fn Sheet.go_back_to(edit self, earlier: Sheet) {
+  claim @plan == earlier.plan and @pulls == old @pulls and @hints == old @hints
+  claim @printed >= earlier.printed
+
+  // Any further ink was on the sheet just now, and is true of the earlier plan.
+  claim if @printed > earlier.printed {
+    @printed <= old @printed
+      and every court: Court { has_same_children(court, old @plan, @plan, @printed) }
+  }
+
+  // The last generation is in ink only if it was printed with this very plan.
+  claim @printed < 12 or earlier.printed == 12 or (old @printed == 12 and @plan == old @plan)
+
+  @revise(earlier.plan)
+  @printed = max(@printed, earlier.printed)
 }
 
 fn is_same_couple(a: Plan, b: Plan, marriage: Marriage) -> Bool {

@@ -10,9 +10,9 @@ import ../rules/solver { Advice }
 live saved = storage.slot("shelf", Shelf {})
 
 pub var book = Book.from_name(@saved.value.last_opened) else Book.coronation
-var earlier_plans = History<Plan>.new()
+var earlier_sheets = History<Sheet>.new()
 
-// The open sheet as this tab last left it, which is where the earlier plans lead up to.
+// The open sheet as this tab last left it, which is where the earlier sheets lead up to.
 var expected = @saved.value.folio(@book.name).sheet
 
 pub live chronicle = @book.chronicle()
@@ -21,7 +21,7 @@ pub live attempt = @saved.value.folio(@book.name).sheet
 pub live arranged = @attempt.plan
 pub live honor = honor_for(@attempt, @chronicle.puzzle)
 pub live is_won = @honor != :unearned
-pub live can_undo = @earlier_plans.can_undo()
+pub live can_undo = @earlier_sheets.can_undo()
 pub live is_changed_elsewhere = @attempt != @expected
 
 pub fn best_honor(of: Book) -> Honor { @saved.value.folio(of.name).best }
@@ -34,29 +34,29 @@ pub fn open(chosen: Book) {
 
 // Takes the saved sheet as it is. Going back to an earlier plan would now erase other work.
 pub fn catch_up() {
-  @earlier_plans.clear()
+  @earlier_sheets.clear()
   @expected = @attempt
 }
 
 pub fn revise(plan: Plan) {
-  @earlier_plans.record(@arranged)
+  @earlier_sheets.record(@attempt)
   change(sheet => sheet.revise(plan))
 }
 
 pub fn take_back() {
-  var plan = copy @arranged
-  if @earlier_plans.undo(edit plan) { change(sheet => sheet.revise(plan)) }
+  var earlier = copy @attempt
+  if @earlier_sheets.undo(edit earlier) { change(sheet => sheet.go_back_to(earlier)) }
 }
 
 pub fn start_over() {
-  @earlier_plans.clear()
+  @earlier_sheets.clear()
   save(Sheet())
 }
 
 pub fn take_hint(advice: Advice) {
   var plan = copy @arranged
   advice.apply(edit plan)
-  @earlier_plans.record(@arranged)
+  @earlier_sheets.record(@attempt)
   change(sheet => sheet.take_hint(plan))
 }
 
