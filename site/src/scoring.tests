@@ -1,5 +1,6 @@
-// Plays generated moves, and compares the sheet with a plain model of README.md's rules for ink,
+// Plays random moves, and compares the sheet with a plain model of README.md's rules for ink,
 // pulls, hints and honors. The model calls none of Sheet's or Shelf's code.
+import random
 import test_tabs { BrowserTab, css }
 import ./chronicles/coronation
 import ./playing { open_sheet, saved_shelf }
@@ -98,8 +99,12 @@ fn compare_with_model(moves: [Move]) {
   }
 }
 
-test "ink, counts and honors follow the rules through any moves, and back" (moves: [Move; 10]) {
+test "ink, counts and honors follow the rules through random moves, and back" {
   set_time_limit(120s)
+
+  // A game takes seconds, so there are only a dozen.
+  var rng = random.new(each(0..12))
+  moves = List.filled_by(15, _ => Move.all[rng.below(Move.all.size)])
   compare_with_model(moves + List.filled(5, Move.undo))
 }
 
