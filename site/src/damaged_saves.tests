@@ -1,10 +1,35 @@
 // What's kept of a save that's damaged, and what the player is told.
-import test_tabs { css, open_tab }
+import json
+import test_tabs { BrowserTab, css, open_tab }
+import ./chronicles/library { Book }
 import ./playing {
-  arrange_the_coronation, choose, noses, print_at_once, saved_text, speech, spouses,
+  arrange_the_coronation, choose, noses, open_saved, print_at_once, saved_shelf, saved_text, speech,
+  spouses,
 }
+import ./rules/sample_plans { shuffled_plan }
+import ./rules/sheet { Sheet }
+import ./rules/shelf { Folio, Honor, Shelf }
 
 with test_tabs
+
+// A chronicle's label has its seal in it.
+fn turn_to(tab: BrowserTab, book: Book) {
+  tab.click(css("[role=tab]", showing: book.chronicle().title))
+}
+
+// Each chronicle has an honor, and a printed sheet that's unlike the others.
+fn full_shelf() -> Shelf {
+  var shelf = Shelf { last_opened: "pink_season" }
+  for book in Book.all {
+    var sheet = Sheet(), ranks: [u8; 12] = [0; 12]
+    ranks[Int(book)] = 1
+    sheet.revise(shuffled_plan(ranks, [:elder; 11]))
+    sheet.pull()
+    shelf.folios[book.name] = Folio { sheet, best: Honor.all[1 + Int(book) % 2] }
+  }
+
+  shelf
+}
 
 test "a damaged sheet starts afresh, and the other chronicles keep everything" {
   set_time_limit(120s)
@@ -20,6 +45,54 @@ test "a damaged sheet starts afresh, and the other chronicles keep everything" {
   tab.click("Lady Rue")
   tab.reload()
   expect spouses(tab) == ["Lady Rue"] and not speech(tab).contains("be read")
-  tab.click(css("[role=tab]", showing: "The Coronation"))
+  turn_to(tab, :coronation)
   expect noses(tab) == "NssNNssNsNsN" and tab.texts(css(".seal")) == ["★"]
+}
+
+test "any kind of damage to a sheet costs just that sheet, and is told of when it's opened" {
+  set_time_limit(120s)
+  (book, sound, damaged) = each(
+    (Book.coronation, `"huff"`, `"nobody"`),
+    (Book.lean_years, `"huff"`, `"rue"`),
+    (Book.revolution, `"spouse":"huff",`, ""),
+    (Book.whole_truth, `"pulls":1`, `"pulls":"one"`),
+    (Book.coronation, `"huff"`, `"huff`),
+    (Book.lean_years, `]}`, ""),
+    (Book.whole_truth, `]}`, `]}}}}`),
+  )
+  shelf = full_shelf()
+  sheet = json.encode(shelf.folio(book.name).sheet)
+  tab = open_saved(json.encode(shelf).replace(sheet, sheet.replace(sound, damaged)))
+  expect spouses(tab).size == 11 and not speech(tab).contains("be read")
+
+  // The news has to outlast a save that's made before the player gets to it.
+  tab.click("Younger is heir 12")
+  tab.reload()
+  turn_to(tab, book)
+  expect spouses(tab).is_empty() and speech(tab).contains("sheet couldn't be read")
+  tab.click("Hint")
+  tab.reload()
+  expect spouses(tab).size == 1 and not speech(tab).contains("be read")
+  expect tab.texts(css(".seal")) == ["✓", "★", "✓", "★", "✓"]
+  for other in Book.all.filter(it => it != book and it != :pink_season) {
+    expect saved_shelf(tab).folio(other.name) == shelf.folio(other.name)
+  }
+}
+
+test "the chronicler says at once that nothing could be read, but not on a first visit" {
+  expect speech(open_tab("/", browser: "new")).starts_with("Hear ye! The Founder")
+  tab = open_saved(each("garbled", "", "[]", `{}`, `{"folios":{"revolution":{"sheet":{"pl`))
+  expect speech(tab).contains("save couldn't be read")
+  tab.click("Younger is heir 2")
+  expect speech(tab).starts_with("Hear ye! The Founder")
+}
+
+test "a tab whose open sheet is damaged says so, and doesn't blame another tab" {
+  tab = open_tab("/")
+  tab.click("Hint")
+  is_heard = each(true, false)
+  tab.store(:local, "shelf", saved_text(tab).replace("bunting", "nobody"), is_heard: is_heard)
+  if not is_heard { tab.click("Hint") }
+  expect spouses(tab).is_empty() and tab.is_disabled("Undo")
+  expect speech(tab).contains("sheet couldn't be read")
 }

@@ -5,13 +5,17 @@ import ./chronicles/library { Book }
 import ./rules/sheet { Sheet }
 import ./rules/shelf { Shelf }
 
+pub fn open_saved(text: Str) -> BrowserTab {
+  tab = open_blank_tab()
+  tab.store(:local, "shelf", text)
+  tab.visit("/")
+  tab
+}
+
 pub fn open_sheet(book: Book, sheet: Sheet) -> BrowserTab {
   var shelf = Shelf { last_opened: book.name }
   expect shelf.file(book.name, Sheet(), sheet, book.chronicle().puzzle)
-  tab = open_blank_tab()
-  tab.store(:local, "shelf", json.encode(shelf))
-  tab.visit("/")
-  tab
+  open_saved(json.encode(shelf))
 }
 
 pub fn saved_text(tab: BrowserTab) -> Text {
