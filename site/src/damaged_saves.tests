@@ -96,3 +96,10 @@ test "a tab whose open sheet is damaged says so, and doesn't blame another tab" 
   expect spouses(tab).is_empty() and tab.is_disabled("Undo")
   expect speech(tab).contains("sheet couldn't be read")
 }
+
+test "the chronicler moves on from a garbled save, even if the browser can't replace it" {
+  tab = open_saved("garbled")
+  tab.set_storage_full(true)
+  tab.click("Younger is heir 2")
+  expect speech(tab).starts_with("Hear ye! The Founder")
+}

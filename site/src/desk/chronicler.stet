@@ -35,6 +35,14 @@ pub view Chronicler() {
 fn speech() -> Text {
   if press.is_running { return cry() }
   if topic.current is some(asked) { return answer(asked) }
+  if game.is_save_lost {
+    return "Alas! Your save couldn't be read, so every chronicle starts afresh."
+  }
+
+  if game.is_sheet_lost {
+    return "Alas! This chronicle's sheet couldn't be read, so it starts afresh."
+  }
+
   if game.is_won {
     return "Hear ye! The chronicle is fulfilled, in every particular!"
   }

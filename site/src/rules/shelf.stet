@@ -5,16 +5,20 @@ import ./plan { generations }
 import ./sheet { Sheet }
 
 pub type Honor = unearned | fulfilled | flawless
+pub Honor is Json
 
 // Filing compares honors by their order.
 claim Int(Honor.unearned) < Int(Honor.fulfilled) < Int(Honor.flawless)
 
-pub data Folio { sheet: Sheet = Sheet(), best: Honor = :unearned }
+// `is_sheet_lost` says that the sheet is a fresh one, in place of one that couldn't be read. That's
+// saved until the chronicle's next move, since the player may not open it for a while.
+pub data Folio { sheet: Sheet = Sheet(), best: Honor = :unearned, is_sheet_lost: Bool = false }
 
 // Chronicles are filed by name, so that more can be added in any order.
 pub data Shelf { last_opened: Text = "", folios: Map<Text, Folio> = Map() }
 
-pub Shelf is Json
+// A damaged one is read by salvage.stet, which has to know each field of a Shelf and a Folio.
+pub Shelf is Json { is_saved = true }
 
 pub fn honor_for(sheet: Sheet, puzzle: Puzzle) -> Honor {
   spec is_won = sheet.printed == 12 and puzzle.is_fulfilled_by(sheet.plan)

@@ -3,11 +3,12 @@ import storage
 import extra/undo { History }
 import ../chronicles/library { Book }
 import ../rules/plan { Plan }
+import ../rules/salvage
 import ../rules/sheet { Sheet }
 import ../rules/shelf { Honor, Shelf, honor_for }
 import ../rules/solver { Advice }
 
-live saved = storage.slot("shelf", Shelf {})
+live saved = storage.slot("shelf", Shelf {}, from_text: read_save)
 
 pub var book = Book.from_name(@saved.value.last_opened) else Book.coronation
 var earlier_sheets = History<Sheet>.new()
@@ -23,6 +24,12 @@ pub live honor = honor_for(@attempt, @chronicle.puzzle)
 pub live is_won = @honor != :unearned
 pub live can_undo = @earlier_sheets.can_undo()
 pub live is_changed_elsewhere = @attempt != @expected
+pub live is_sheet_lost = @saved.value.folio(@book.name).is_sheet_lost
+
+// A tab that has work of its own carries on with that, whatever is saved.
+pub live is_save_lost = @saved.is_unreadable and @saved.value == Shelf {}
+
+fn read_save(text: Str) -> Shelf? { salvage.read_shelf(text, Book.all.map(it => Text(it.name))) }
 
 pub fn best_honor(of: Book) -> Honor { @saved.value.folio(of.name).best }
 

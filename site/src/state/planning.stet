@@ -87,7 +87,10 @@ task follow_other_tabs {
   run while game.is_changed_elsewhere
 
   put_everything_down()
-  topic.remark("This sheet was changed in another tab. Here it is as it now stands.")
+  if not game.is_save_lost and not game.is_sheet_lost {
+    topic.remark("This sheet was changed in another tab. Here it is as it now stands.")
+  }
+
   game.catch_up()
 }
 

@@ -1,0 +1,75 @@
+// Reads a saved shelf, in such a way that damage to one chronicle costs the others nothing.
+import json { Json }
+import ./sheet { Sheet }
+import ./shelf { Folio, Honor, Shelf }
+
+// It's none if nothing can be read. `names` are those that the chronicles are filed by.
+pub fn read_shelf(text: Str, names: [Text]) -> Shelf? {
+  parts = parse_into_parts(text) else try cut_into_parts(text, names)
+
+  // Shelf's own reader takes whatever is missing for blank, so it's trusted only if nothing is.
+  if json.try_decode<Shelf>(text) is some(whole)
+      and parts.all((name, part) => whole.folios.has(name) and sheet_in(part) is not none) {
+    return whole
+  }
+
+  var shelf = Shelf { last_opened: member<Text>(text, "last_opened") else "" }
+  for name, part in parts { shelf.folios[name] = read_folio(part) }
+  shelf
+}
+
+fn read_folio(part: Str) -> Folio {
+  sheet = sheet_in(part)
+  Folio {
+    sheet: sheet else Sheet(),
+    best: honor_in(part) else :unearned,
+    is_sheet_lost: sheet is none or member<Bool>(part, "is_sheet_lost") == true,
+  }
+}
+
+data Outline is Json { folios: Map<Text, json.RawJson> }
+
+// Each chronicle's part of the text, by its name.
+fn parse_into_parts(text: Str) -> Map<Text, Text>? {
+  var parts = Map<Text, Text>()
+  for name, raw in (try json.try_decode<Outline>(text)).folios { parts[name] = raw.text() }
+  parts
+}
+
+// One stray quote in a sheet stops the whole text from being JSON. A chronicle's part is then all
+// that lies between its name and the next one's.
+fn cut_into_parts(text: Str, names: [Text]) -> Map<Text, Text>? {
+  var parts = Map<Text, Text>()
+  for name in names {
+    if text.cut_text(label(name)).1 is some(rest) {
+      var part = rest
+      for next in names { part = part.cut_text(label(next)).0 }
+      parts[name] = part
+    } else if not text.ends_with("}}") {
+      // The text was cut short, and this chronicle may have been in what's gone.
+      parts[name] = ""
+    }
+  }
+
+  is_legible = parts.any((_, part) => sheet_in(part) is not none or honor_in(part) is not none)
+  if is_legible { parts } else { none }
+}
+
+fn sheet_in(part: Str) -> Sheet? { member<Sheet>(part, "sheet") }
+
+fn honor_in(part: Str) -> Honor? { member<Honor>(part, "best") }
+
+// The value of the first member that has this name, whatever state the text around it is in.
+fn member<T: Json>(text: Str, name: Str) -> T? {
+  rest = try text.cut_text(label(name)).1
+  var depth = 0
+  for at, byte in rest.bytes {
+    if depth == 0 and byte is ',' | '}' { return json.try_decode<T>(rest[..at]) }
+    if byte == '{' { depth += 1 }
+    if byte == '}' { depth -= 1 }
+  }
+
+  json.try_decode<T>(rest)
+}
+
+fn label(name: Str) -> Text { "\"{name}\":" }

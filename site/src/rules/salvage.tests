@@ -1,0 +1,87 @@
+import ./sample_plans { coronation_winner }
+
+const names: List<Text> = ["first", "second", "third", "unplayed"]
+
+// No two of its folios have the same sheet or honor.
+fn sample_shelf() -> Shelf {
+  var shelf = Shelf { last_opened: "second" }, sheet = Sheet()
+  for i, best in [Honor.fulfilled, :unearned, :flawless] {
+    sheet.take_hint(coronation_winner())
+    sheet.pull()
+    shelf.folios[names[i]] = Folio { sheet, best }
+  }
+
+  shelf
+}
+
+test "a sound save is read back whole, even a chronicle that this version lacks" (
+  name: Text,
+  best: Honor,
+  is_sheet_lost: Bool,
+) {
+  var shelf = sample_shelf()
+  shelf.folios[name] = Folio { best, is_sheet_lost }
+  expect read_shelf(json.encode(shelf), names) == shelf
+  expect read_shelf(json.pretty(json.encode(shelf)), names) == shelf
+}
+
+expect read_shelf(json.encode(Shelf {}), names) == Shelf {}
+
+// Puts `junk` in place of the bytes of one sheet from `from` up to `to`.
+fn expect_damage_is_contained(name: Str, from: Int, to: Int, junk: Str) {
+  var shelf = sample_shelf()
+  sound = json.encode(shelf.folio(name).sheet)
+  damaged = "{sound[..min(from, sound.size)]}{junk}{sound[min(to, sound.size)..]}"
+  found = read_shelf(json.encode(shelf).replace(sound, damaged), names) else panic("all is lost")
+
+  // Some damage leaves a sheet that can still be read.
+  Folio { sheet, is_sheet_lost, .. } = found.folio(name)
+  expect is_sheet_lost == (sheet == Sheet())
+  shelf.folios[name] = Folio { sheet, is_sheet_lost, best: shelf.folio(name).best }
+  expect found == shelf
+}
+
+test "a wrong byte anywhere in a sheet costs no other sheet, and no honor" {
+  set_time_limit(120s)
+  (name, junk) = (each("first", "second", "third"), each("", "x", "\"", "\\", "\{", "}", ","))
+  for at in 0..json.encode(sample_shelf().folio(name).sheet).size {
+    expect_damage_is_contained(name, at, at + 1, junk)
+  }
+}
+
+type Offset = Int where 0 <= it <= 520
+
+test "nor does any text in place of any stretch of a sheet" (a: Offset, b: Offset, junk: Text) {
+  for name in names[..3] { expect_damage_is_contained(name, min(a, b), max(a, b), junk) }
+}
+
+test "a save that's cut short keeps each whole sheet, and loses no other in silence" {
+  shelf = sample_shelf()
+  text = json.encode(shelf)
+  for size in 0..text.size {
+    found = read_shelf(text[..size], names)
+    for name, folio in shelf.folios {
+      if text[..size].contains(json.encode(folio.sheet)) {
+        expect found?.folio(name).sheet == folio.sheet
+      } else {
+        expect found is none or found?.folio(name) == Folio { is_sheet_lost: true }
+      }
+    }
+  }
+}
+
+test "a sheet outlasts its honor, and one that's missing counts as lost" {
+  shelf = sample_shelf()
+  text = json.encode(shelf)
+  expect read_shelf(text.replace("flawless", "famous"), names)?.folio("third")
+    == Folio { sheet: shelf.folio("third").sheet }
+  part = json.parse(text).at("folios").at("first").json()
+  gutted = text.replace(part, each("null", "7", `{}`))
+  expect read_shelf(gutted, names)?.folio("first") == Folio { is_sheet_lost: true }
+  expect read_shelf(gutted, names)?.folio("third") == shelf.folio("third")
+}
+
+test "damage around the chronicles costs none of them" {
+  text = json.encode(sample_shelf()).replace(`"folios":`, each(`"follies":`, `"folios"`))
+  expect read_shelf(text, names) == sample_shelf()
+}
