@@ -108,6 +108,7 @@ test "crowning the other child after a disaster takes a second pull, and earns n
   tab.click("Younger is heir 12")
   print_at_once(tab)
   expect tab.texts(css("#generation-12 .stamp")) == ["Disaster!"]
+  expect speech(tab).ends_with("Try the other child in generation XII.")
   tab.click("Elder is heir 12")
   expect noses(tab) == "NssNNssNsNs." and tab.count(css(".seal, .colophon")) == 0
   tab.click("Pull the lever")

@@ -159,6 +159,25 @@ test "the chronicler doesn't blame a disaster on a blue that was lost after it" 
     == "History is displeased with generation II. Change a marriage above it, and pull again."
 }
 
+test "the chronicler points to the other child when no marriage is wrong" {
+  tab = open_tab("/")
+  tab.click("The Revolution")
+  for _ in 1..=11 { tab.click("Hint") }
+  print_at_once(tab)
+  tab.click("Younger is heir 9")
+  expect speech(tab)
+    == "History is displeased with generation IX. Try the other child in generation IX."
+}
+
+test "the chronicler doesn't point to a child who lacks the blue that's needed later" {
+  tab = open_tab("/")
+  arrange_the_coronation(tab)
+  choose(tab, ["Marriage 6", "Lord Huff"])
+  print_at_once(tab)
+  expect speech(tab)
+    == "History is displeased with generation VII. Change a marriage above it, and pull again."
+}
+
 test "an heir is dressed as the lord beside a lady, and as the lady beside a lord" {
   tab = open_tab("/")
   choose(tab, ["Lord Fopp", "Lady Rue"])
