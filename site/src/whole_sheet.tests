@@ -10,6 +10,7 @@ import ./rules/plan { Marriage, Plan }
 import ./rules/plates { Birth }
 import ./rules/sample_plans { following_the_blue, shuffled_plan }
 import ./rules/sheet { Sheet }
+import ./rules/words { numeral }
 
 with test_tabs
 
@@ -96,4 +97,58 @@ test "a shuffled plan for each chronicle is drawn and judged as the rules say" {
   for ink in ["blue", "pink"] {
     expect tab.count(css(".nose-{ink}[d=\"{outline}\"]")) == tab.count(css(".nose"))
   }
+}
+
+// What the chronicler's advice depends on. The first two are about the child who was passed over.
+data Plight { would_do: Bool, holds_blue: Bool, is_nose_needed_later: Bool, is_blue_lost: Bool }
+
+// The plight at a plan's first disaster, and what he should say of it.
+fn first_disaster(book: Book, plan: Plan) -> (Plight, Text)? {
+  puzzle = book.chronicle().puzzle
+  var heir: List<Text> = ["blue", "pink"], remedy = "Change a marriage above it, and pull again."
+  for i, arranged in plan.matches {
+    suitor = try arranged.spouse
+    spouse = inks_of(puzzle.court.dowries[Int(suitor)])
+    (lord, lady) = if suitor.title().starts_with("Lord") { (spouse, heir) } else { (heir, spouse) }
+    (share, here) = (Int(arranged.successor), "generation {numeral(i + 2)}")
+    other: List<Text> = [lord[1 - share], lady[1 - share]]
+    heir = [lord[share], lady[share]]
+    if other.has("blue") { remedy = "The blue left the line in {here}." }
+    crisis = puzzle.crises.first_where(it => it.generation == i + 2) else continue
+    if is_satisfied(crisis.need, heir, arranged.successor) { continue }
+    plight = Plight {
+      would_do: is_satisfied(crisis.need, other, arranged.successor.other()),
+      holds_blue: other.has("blue"),
+      is_nose_needed_later: puzzle.crises.any(it => it.generation > i + 2 and it.need != :no_nose),
+      is_blue_lost: not heir.has("blue"),
+    }
+
+    if plight.would_do and (plight.holds_blue or not plight.is_nose_needed_later) {
+      remedy = "Try the other child in {here}."
+    }
+
+    return (plight, "History is displeased with {here}. {remedy}")
+  }
+
+  none
+}
+
+test "the chronicler's advice suits each kind of disaster" {
+  set_time_limit(120s)
+  var rng = random.new(1), ranks: [u8; 12] = [0; 12], seen = Set<Plight>()
+  for _ in 0..20_000 {
+    for edit rank in ranks { rank = u8(rng.below(256)) }
+    var plan = following_the_blue(shuffled_plan(ranks, [Birth.elder; 11]))
+    plan.choose_successor(1 + rng.below(11), Birth.all[rng.below(2)])
+    book = Book.all[rng.below(5)]
+    (plight, advice) = first_disaster(book, plan) else continue
+    if seen.has(plight) { continue }
+    seen.add(plight)
+    tab = open_printed(book, plan)
+    expect playing.speech(tab) == advice
+    tab.close()
+  }
+
+  // The other four of the sixteen would need two blues.
+  expect seen.size == 12
 }
