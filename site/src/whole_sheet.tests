@@ -149,6 +149,6 @@ test "the chronicler's advice suits each kind of disaster" {
     tab.close()
   }
 
-  // The other four of the sixteen would need two blues.
-  expect seen.size == 12
+  // The other six of the sixteen would need two blues, or a Nose with none.
+  expect seen.size == 10
 }

@@ -95,6 +95,10 @@ fn cry() -> Text {
 }
 
 fn remedy(crisis: Crisis) -> Text {
+  if game.chronicle.puzzle.would_other_child_do(game.arranged, crisis) {
+    return "Try the other child in generation {numeral(crisis.generation)}."
+  }
+
   if blue_lost_in() is some(generation) and generation <= crisis.generation {
     return "The blue left the line in generation {numeral(generation)}."
   }

@@ -88,6 +88,15 @@ pub proof fn child_is_of_the_couple_above(
   }
 }
 
+// An heir depends on nothing further down the plan.
+pub proof fn heir_comes_from_above(court: Court, a: Plan, b: Plan, generation: Generation) {
+  require generation <= a.reach() and generation <= b.reach()
+  require every i in 0..generation - 1 { a.matches[i] == b.matches[i] }
+  claim heirs(court, a)[generation - 1] == heirs(court, b)[generation - 1]
+
+  if generation > 1 { heir_comes_from_above(court, a, b, generation - 1) }
+}
+
 // Each half of an heir's face is the founder's, or that of someone who married in above.
 proof fn face_comes_from_above(court: Court, plan: Plan, generation: Generation, stranger: Suitor) {
   require generation <= plan.reach()

@@ -1,7 +1,7 @@
 // What history demands of a dynasty, and whether it gets it.
-import ./dynasty { heir_birth, heirs }
+import ./dynasty { Place, heir_birth, heirs, person_at }
 import ./people { Court, Person }
-import ./plan { Generation, Plan, generations }
+import ./plan { Generation, Match, Plan, generations }
 import ./plates { Birth }
 
 pub type Need = nose | no_nose | nose_on(Birth)
@@ -80,4 +80,40 @@ pub proof fn blue_is_missed_only_if_needed(puzzle: Puzzle, plan: Plan, lost_in: 
   claim puzzle.is_nose_wanted_after(lost_in) == any crisis in puzzle.crises {
     crisis.generation > lost_in and puzzle.verdict(plan, crisis) != some(:triumph)
   }
+}
+
+// Whether the child who was passed over would meet the crisis, without dooming a later one.
+pub fn Puzzle.would_other_child_do(self, plan: Plan, crisis: Crisis) -> Bool {
+  birth = heir_birth(plan, crisis.generation).other()
+  place = Place { generation: crisis.generation, role: :born(birth) }
+  other = person_at(@court, plan, place) else return false
+  judge(crisis.need, other, birth) == :triumph
+    and (other.plates.has(:blue) or not @is_nose_wanted_after(crisis.generation))
+}
+
+// The other child is advised just when pressing it brings a triumph, and leaves the blue in the
+// line if history still needs it.
+pub proof fn other_child_is_good_advice(
+  puzzle: Puzzle,
+  plan: Plan,
+  switched: Plan,
+  crisis: Crisis,
+) {
+  require 1 < crisis.generation <= plan.reach()
+  require every i, arranged in plan.matches {
+    successor = if i == crisis.generation - 2 {
+      arranged.successor.other()
+    } else {
+      arranged.successor
+    }
+
+    switched.matches[i] == Match { ..arranged, successor }
+  }
+
+  claim puzzle.would_other_child_do(plan, crisis)
+    == (puzzle.verdict(switched, crisis) == some(:triumph)
+      and (heirs(puzzle.court, switched)[crisis.generation - 1].plates.has(:blue)
+        or not puzzle.is_nose_wanted_after(crisis.generation)))
+
+  dynasty.heir_comes_from_above(puzzle.court, plan, switched, crisis.generation - 1)
 }
