@@ -46,3 +46,11 @@ test "the Founder's blue isn't put down to a spouse who has yet to be chosen" {
   choose(tab, ["Lord Fopp", plate])
   expect speech(tab).starts_with("This plate came in with the Founder")
 }
+
+test "an empty place's plates aren't announced as a suitor's, until one marries there" {
+  tab = open_tab("/")
+  expect not tab.screen().contains("chosen's")
+  choose(tab, ["Lady Nettle", "Trace Lady Nettle's left plate"])
+  expect speech(tab) == "This blank plate came in with Lady Nettle in generation I."
+  expect tab.screen().contains("Trace Lady Nettle's right plate")
+}
