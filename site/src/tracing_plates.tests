@@ -54,3 +54,26 @@ test "an empty place's plates aren't announced as a suitor's, until one marries 
   expect speech(tab) == "This blank plate came in with Lady Nettle in generation I."
   expect tab.screen().contains("Trace Lady Nettle's right plate")
 }
+
+test "each plate has a name of its own, which says whose it is or where it's empty" {
+  tab = open_tab("/")
+  choose(tab, ["Lady Nettle", "Lord Huff", "Lady Rue", "Send away Lord Huff"])
+  var names = Set<Text>()
+  for generation in 1..=12 {
+    for role in ["elder", "younger", "spouse"] {
+      for i, side in ["left", "right"] {
+        holder = css("#generation-{generation} .role-{role} .holder:nth-child({i + 1})")
+        if tab.count(holder) == 0 { continue }
+        name = tab.name_of(holder)
+        names.add(name)
+        if role == "spouse" and generation != 1 and generation != 3 {
+          expect name == "Empty place in generation {generation}, {side} plate"
+        } else {
+          expect name.starts_with("Trace ") and name.ends_with("'s {side} plate")
+        }
+      }
+    }
+  }
+
+  expect names.size == tab.count(css(".holder"))
+}
