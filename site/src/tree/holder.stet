@@ -8,11 +8,18 @@ import ../state/topic
 
 // A plate on the sheet, which is pressed to trace it.
 pub view Holder(slot: Slot, ink: Ink?) {
+  live is_empty = slot.place.role == :spouse and ink is none
+  live label = if @is_empty {
+    "Empty place in generation {slot.place.generation}, {slot.side.name} plate"
+  } else {
+    "Trace {words.name(game.arranged, slot.place)}'s {slot.side.name} plate"
+  }
+
   <button
     class="holder"
     class.traced={topic.traced.has(slot)}
-    disabled={slot.place.role == :spouse and ink is none}
-    aria-label="Trace {words.name(game.arranged, slot.place)}'s {slot.side.name} plate"
+    disabled={@is_empty}
+    aria-label={@label}
     aria-pressed={topic.traced.first() == slot}
     on.click={
       press.halt()
