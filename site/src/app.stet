@@ -13,8 +13,11 @@ import ./state/carrying
 import ./state/game
 import ./state/planning
 import ./state/press
+import ./state/speaker { Speaker, WebAudio }
 import ./state/topic
 import ./tree/tree { Tree }
+
+with Speaker = WebAudio {}
 
 // Whichever control asks for it, a sheet is torn up only once the player has agreed.
 claim before game.start_over() { dialog.confirm returned true }
