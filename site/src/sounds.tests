@@ -58,3 +58,8 @@ test "with the sound off, the same run plays no note" {
   expect tab.is_visible("History is not satisfied")
   expect tunes().is_empty() and Speaker.set_up.calls.is_empty()
 }
+
+test "the audio is set up as the lever is pulled, before the first note is due" {
+  open_mixed_fortunes().click("Pull the lever")
+  expect Speaker.set_up.calls.size == 1 and tunes().is_empty()
+}
