@@ -63,3 +63,16 @@ test "the audio is set up as the lever is pulled, before the first note is due" 
   open_mixed_fortunes().click("Pull the lever")
   expect Speaker.set_up.calls.size == 1 and tunes().is_empty()
 }
+
+test "whichever press lets the sound begin sets the audio up, and no timer does" {
+  tab = open_mixed_fortunes()
+  presses = each("Pull the lever", "Sound,Pull the lever,Sound", "Sound,Sound,Pull the lever")
+  for control in presses.split(',') {
+    tab.click(control)
+    set_ups = Speaker.set_up.calls.size
+    wait(3s)
+    expect Speaker.set_up.calls.size == set_ups and (set_ups > 0 or tunes().is_empty())
+  }
+
+  expect tunes().has("thump")
+}
