@@ -45,6 +45,7 @@ pub fn news_of(generation: Generation) -> Proclamation? {
 pub fn pull() {
   before = game.attempt.printed
   topic.clear()
+  sound.prepare()
   game.pull()
   run(if before == game.attempt.printed { 1 } else { before })
 }

@@ -23,11 +23,18 @@ live muted = storage.slot("muted", false)
 
 pub live is_on = not @muted.value
 
-pub fn toggle() { @muted.set(not @muted.value) }
+pub fn toggle() {
+  @muted.set(not @muted.value)
+  prepare()
+}
+
+// Some browsers allow sound only if this is called within the player's press.
+pub fn prepare() {
+  if @is_on { Speaker.set_up() }
+}
 
 pub fn accompany(news: Proclamation) {
   if not @is_on { return }
-  Speaker.set_up()
   Speaker.play(thump)
   if news.turn is :continues | :returns { Speaker.play(honk) }
   match news.verdict {

@@ -18,8 +18,13 @@ pub WebAudio is Speaker {
 
 var audio: AudioContext? = none
 
-fn set_up() {
+// A context may begin suspended, or be suspended between one press and the next.
+action set_up() {
+  restart if running
+
   if @audio is none and window.supports("AudioContext") { @audio = AudioContext() }
+  context = @audio else return
+  await context.resume() catch e { Log.line("the game goes on without sound: {e}") }
 }
 
 fn play(notes: [Note]) {
