@@ -55,6 +55,13 @@ test "nor does any text in place of any stretch of a sheet" (a: Offset, b: Offse
   for name in names[..3] { expect_damage_is_contained(name, min(a, b), max(a, b), junk) }
 }
 
+test "nor does damage that spells a name which belongs elsewhere in the save" {
+  (name, stray) = (each("first", "second", "third"), each(names + ["sheet", "best", "folios"]))
+  for at, byte in json.encode(sample_shelf().folio(name).sheet).bytes {
+    if byte == ':' { expect_damage_is_contained(name, 0, at, "\"{stray}\"") }
+  }
+}
+
 test "a save that's cut short keeps each whole sheet, and loses no other in silence" {
   shelf = sample_shelf()
   text = json.encode(shelf)
