@@ -82,7 +82,7 @@ pub proof fn blue_is_missed_only_if_needed(puzzle: Puzzle, plan: Plan, lost_in: 
   }
 }
 
-// Whether the child who was passed over would meet the crisis, without dooming a later one.
+// Whether the child who was passed over would meet the crisis, and keep a blue that's needed.
 pub fn Puzzle.would_other_child_do(self, plan: Plan, crisis: Crisis) -> Bool {
   birth = heir_birth(plan, crisis.generation).other()
   place = Place { generation: crisis.generation, role: :born(birth) }

@@ -39,16 +39,21 @@ fn parse_into_parts(text: Str) -> Map<Text, Text>? {
 // One stray quote in a sheet stops the whole text from being JSON. A chronicle's part is then all
 // that lies between its name and the next one's.
 fn cut_into_parts(text: Str, names: [Text]) -> Map<Text, Text>? {
-  var parts = Map<Text, Text>()
-  for name in names {
-    if text.cut_text(label(name)).1 is some(rest) {
-      var part = rest
-      for next in names { part = part.cut_text(label(next)).0 }
-      parts[name] = part
-    } else if not text.ends_with("}}") {
-      // The text was cut short, and this chronicle may have been in what's gone.
-      parts[name] = ""
-    }
+  pieces = text.split_inclusive(':').list()
+  var parts = Map<Text, Text>(), current: Text? = none, is_in_sheet = false
+  for i, piece in pieces {
+    if current is some(name) { parts.get_or_insert(name, "").add(piece) }
+    if piece.ends_with(label("sheet")) { is_in_sheet = true }
+    if piece.ends_with(label("best")) { is_in_sheet = false }
+    next = names.first_where(name => piece.ends_with(label(name))) else continue
+
+    // A name between a sheet's start and its honor is only damage, unless it has a sheet too.
+    if not is_in_sheet or pieces.get(i + 1)?.ends_with(label("sheet")) == true { current = next }
+  }
+
+  // If the text was cut short, any chronicle may have been in what's gone.
+  if not text.ends_with("}}") {
+    for name in names.filter(it => not parts.has(it)) { parts[name] = "" }
   }
 
   is_legible = parts.any((_, part) => sheet_in(part) is not none or honor_in(part) is not none)
@@ -59,9 +64,17 @@ fn sheet_in(part: Str) -> Sheet? { member<Sheet>(part, "sheet") }
 
 fn honor_in(part: Str) -> Honor? { member<Honor>(part, "best") }
 
-// The value of the first member that has this name, whatever state the text around it is in.
+// The first value by this name that can be read, whatever state the text around it is in.
 fn member<T: Json>(text: Str, name: Str) -> T? {
-  rest = try text.cut_text(label(name)).1
+  separator = label(name)
+  for rest in (try text.cut_text(separator).1).split_text(separator) {
+    if leading_value<T>(rest) is some(value) { return value }
+  }
+
+  none
+}
+
+fn leading_value<T: Json>(rest: Str) -> T? {
   var depth = 0
   for at, byte in rest.bytes {
     if depth == 0 and byte is ',' | '}' { return json.try_decode<T>(rest[..at]) }

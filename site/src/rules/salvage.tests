@@ -92,3 +92,14 @@ test "damage around the chronicles costs none of them" {
   text = json.encode(sample_shelf()).replace(`"folios":`, each(`"follies":`, `"folios"`))
   expect read_shelf(text, names) == sample_shelf()
 }
+
+test "damage that takes the start or the end of a folio with it stays in that folio" {
+  var shelf = sample_shelf()
+  text = json.encode(shelf)
+  (name, sound, damaged) = each(
+    ("third", `"third":{"sheet":{`, `"third":`),
+    ("second", `"hints":2},"best":"unearned"`, ""),
+  )
+  shelf.folios[name] = Folio { best: shelf.folio(name).best, is_sheet_lost: true }
+  expect read_shelf(text.replace(sound, damaged), names) == shelf
+}
