@@ -53,11 +53,11 @@ fn can_win(
   if generation == 12 { return true }
   if known.get((wed, heir.plates)) is some(answer) { return answer }
   var is_found = false
-  for suitor in Suitor.all {
+  for suitor in puzzle.court.suitors() {
     bit = 1 << Int(suitor)
     for birth in Birth.all {
       if is_found or (wed & bit) != 0 { break }
-      child = child_of(heir, puzzle.court, suitor, birth)
+      child = child_of(heir, puzzle.court.person(suitor), suitor.side, birth)
       is_found = puzzle.crises.all(
         it => it.generation != generation + 1 or judge(it.need, child, birth) == :triumph
       ) and can_win(puzzle, generation + 1, child, wed | bit, edit known)
@@ -116,7 +116,8 @@ test "the Revolution ends with the blue abroad, as its ending says" {
 }
 
 fn supply(book: Book, ink: Ink) -> Int {
-  Suitor.all.sum(suitor => book.chronicle().puzzle.court.person(suitor).plates.count(ink))
+  court = book.chronicle().puzzle.court
+  court.suitors().filter(it => not it.is_cousin()).sum(it => court.person(it).plates.count(ink))
 }
 
 fn bans(book: Book) -> Int {

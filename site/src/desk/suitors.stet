@@ -21,7 +21,7 @@ pub view Suitors() {
             "Ladies " <small>"stand right"</small>
           }
         </h2>
-        for suitor in Suitor.all.filter(it => it.side == side) { <Card suitor={suitor}/> }
+        for suitor in game.court.suitors().filter(it => it.side == side) { <Card suitor={suitor}/> }
       </section>
     }
   </div>

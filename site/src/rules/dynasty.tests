@@ -1,6 +1,7 @@
 import ./faces { likeness }
 import ./people { Dowry }
-import ./sample_plans { shuffled_plan }
+import ./plates { Ink, Plates }
+import ./sample_plans { drawn_from, exile_winner }
 
 // Every suitor has pink on the left and a blank on the right.
 const sample_court = Court { dowries: [Dowry.left; 12] }
@@ -32,7 +33,7 @@ test "every child is like both parents, and the double of neither" (
   ranks: [u8; 12],
   successors: [Birth; 11],
 ) {
-  plan = shuffled_plan(ranks, successors)
+  plan = drawn_from(Court { ..sample_court, has_cousins: each(false, true) }, ranks, successors)
   line = heirs(sample_court, plan)
   for marriage in 1..=11 {
     spouse = person_at(sample_court, plan, Place { generation: marriage, role: :spouse })
@@ -44,4 +45,29 @@ test "every child is like both parents, and the double of neither" (
       expect 3 <= likeness(born.face, spouse.face) <= 4
     }
   }
+}
+
+fn sitter(court: Court, plan: Plan, generation: Generation, role: Role) -> Person {
+  person_at(court, plan, Place { generation, role }) else panic("the plan is full")
+}
+
+test "a cousin brings home the blue that went abroad" {
+  (court, plan) = (Court { dowries: [Dowry.both; 12], has_cousins: true }, exile_winner())
+  expect sitter(court, plan, 8, :spouse).plates == Plates { left: :blank, right: :blue }
+  expect sitter(court, plan, 10, :spouse).plates == Plates { left: :pink, right: :blank }
+  expect heirs(court, plan).map(it => if it.has_nose() { "N" } else { "s" }).join("")
+    == "NNNsssssNNNN"
+}
+
+test "two cousins divide one forebear's plates, and both take after that forebear" (
+  dowries: [Dowry; 12],
+) {
+  (court, generation) = (Court { dowries, has_cousins: true }, each(2..=6))
+  var plan = exile_winner()
+  for marriage in [8, 10] { plan.choose_forebear(marriage, generation) }
+  forebear = sitter(court, plan, generation, :born(if generation == 4 { :elder } else { :younger }))
+  (lady, lord) = (sitter(court, plan, 8, :spouse), sitter(court, plan, 10, :spouse))
+  expect lord.plates == Plates { left: forebear.plates.left, right: :blank }
+  expect lady.plates == Plates { left: :blank, right: forebear.plates.right }
+  for cousin in [lady, lord] { expect 3 <= likeness(cousin.face, forebear.face) <= 4 }
 }

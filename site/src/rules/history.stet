@@ -53,7 +53,7 @@ pub fn Puzzle.verdict(self, plan: Plan, crisis: Crisis) -> Verdict? {
 
 pub fn Puzzle.is_fulfilled_by(self, plan: Plan) -> Bool {
   claim result
-    == (plan.reach() == generations and every crisis in @crises {
+    == (plan.reach() == generations and plan.is_drawn_from(@court) and every crisis in @crises {
       is_met(
         crisis.need,
         heirs(@court, plan)[crisis.generation - 1],
@@ -61,7 +61,9 @@ pub fn Puzzle.is_fulfilled_by(self, plan: Plan) -> Bool {
       )
     })
 
-  plan.reach() == generations and @crises.all(crisis => @verdict(plan, crisis) == some(:triumph))
+  plan.reach() == generations
+    and plan.is_drawn_from(@court)
+    and @crises.all(crisis => @verdict(plan, crisis) == some(:triumph))
 }
 
 pub fn Puzzle.is_nose_wanted_after(self, generation: Generation) -> Bool {
@@ -72,10 +74,11 @@ pub fn Puzzle.is_nose_wanted_after(self, generation: Generation) -> Bool {
   @crises.any(it => it.generation > generation and it.need != :no_nose)
 }
 
-// The chronicler calls a lost blue back just when its loss dooms a later crisis, and so never
-// scolds a player who was right to give it away.
+// Where there are no cousins, the chronicler calls a lost blue back just when its loss dooms a
+// later crisis, and so never scolds a player who was right to give it away.
 pub proof fn blue_is_missed_only_if_needed(puzzle: Puzzle, plan: Plan, lost_in: Generation) {
   require plan.reach() == generations
+  require not puzzle.court.has_cousins and plan.is_drawn_from(puzzle.court)
   require not heirs(puzzle.court, plan)[lost_in - 1].plates.has(:blue)
   claim puzzle.is_nose_wanted_after(lost_in) == any crisis in puzzle.crises {
     crisis.generation > lost_in and puzzle.verdict(plan, crisis) != some(:triumph)

@@ -1,6 +1,6 @@
 // What the player arranges: who marries into each generation, and which child carries on.
 import json { Json }
-import ./people { Suitor }
+import ./people { Court, Suitor }
 import ./plates { Birth, Side }
 
 pub const generations = 12
@@ -10,7 +10,31 @@ pub const marriages = 11
 pub type Generation = Int where 1 <= it <= generations
 pub type Marriage = Int where 1 <= it <= marriages
 
-pub data Match { spouse: Suitor? = none, successor: Birth = :elder }
+// Only a cousin has a `forebear`, who is whichever child is passed over in that generation.
+pub data Match { spouse: Suitor? = none, successor: Birth = :elder, forebear: Generation? = none }
+
+// The founder has no sibling, and a forebear is at least a cousin's grandparent.
+pub fn is_forebear_allowed(marriage: Int, forebear: Int) -> Bool {
+  marriage >= 4 and 2 <= forebear <= marriage - 2
+}
+
+// They're listed from the nearest up.
+pub fn allowed_forebears(marriage: Marriage) -> List<Generation> {
+  var found = List<Generation>()
+  for forebear in reverse 1..marriage {
+    if is_forebear_allowed(marriage, forebear) { found.push(forebear) }
+  }
+
+  found
+}
+
+pub fn is_descent_sound(marriage: Int, spouse: Suitor?, forebear: Generation?) -> Bool {
+  is_cousin = spouse is some(:lord_cousin | :lady_cousin)
+  match forebear {
+    some(generation) => is_cousin and is_forebear_allowed(marriage, generation)
+    none => not is_cousin
+  }
+}
 
 pub type Plan { pub readonly matches: [Match; marriages] }
   // Nobody marries twice.
@@ -18,6 +42,10 @@ pub type Plan { pub readonly matches: [Match; marriages] }
     every j in 0..marriages {
       i == j or @matches[i].spouse is none or @matches[i].spouse != @matches[j].spouse
     }
+  }
+  // Each cousin has a forebear that's allowed, and nobody else has one.
+  claim every i in 0..marriages {
+    is_descent_sound(i + 1, @matches[i].spouse, @matches[i].forebear)
   }
 
 pub Plan is Json
@@ -33,6 +61,8 @@ pub fn Plan.spouse(self, marriage: Marriage) -> Suitor? { @matches[marriage - 1]
 // Which child of this marriage carries on the line.
 pub fn Plan.successor(self, marriage: Marriage) -> Birth { @matches[marriage - 1].successor }
 
+pub fn Plan.forebear(self, marriage: Marriage) -> Generation? { @matches[marriage - 1].forebear }
+
 // An empty place is kept on the heir's right.
 pub fn Plan.spouse_side(self, marriage: Marriage) -> Side { @spouse(marriage)?.side else :right }
 
@@ -43,6 +73,18 @@ pub fn Plan.marriage_of(self, suitor: Suitor) -> Marriage? {
   }
 
   (try @matches.find_where(it => it.spouse == suitor)) + 1
+}
+
+pub fn Plan.is_drawn_from(self, court: Court) -> Bool {
+  claim result == every it in @matches {
+    if court.has_cousins {
+      it.spouse is not some(:huff | :rue)
+    } else {
+      it.spouse is not some(:lord_cousin | :lady_cousin)
+    }
+  }
+
+  @matches.all(it => if it.spouse is some(spouse) { court.offers(spouse) } else { true })
 }
 
 // How many generations can be printed, since the line stops at the first heir who has no spouse.
@@ -76,32 +118,83 @@ pub fn Plan.first_difference(self, other: Plan) -> Marriage? {
   none
 }
 
-// A suitor who is already married changes places with whoever was here.
+// The cousin whom this move, or the swap that it causes, would marry too early to have a forebear.
+pub fn Plan.too_early(self, marriage: Marriage, suitor: Suitor) -> Suitor? {
+  claim (result is not none)
+    == ((suitor.is_cousin() and marriage <= 3)
+      or (@spouse(marriage) is some(:lord_cousin | :lady_cousin)
+        and any i in 0..3 { @matches[i].spouse == suitor }))
+
+  if suitor.is_cousin() and not is_forebear_allowed(marriage, 2) { return suitor }
+  (displaced, former) = (try @spouse(marriage), try @marriage_of(suitor))
+  if displaced.is_cousin() and not is_forebear_allowed(former, 2) { displaced } else { none }
+}
+
+// A suitor who is already married changes places with whoever was here. Nothing changes if that
+// would marry a cousin too early.
 pub fn Plan.marry(edit self, marriage: Marriage, suitor: Suitor) {
-  claim @spouse(marriage) == suitor
+  spec is_refused = old @too_early(marriage, suitor) is not none
+  claim if is_refused { identical(self, old self) } else { @spouse(marriage) == suitor }
   claim every i in 0..marriages { @matches[i].successor == (old @matches)[i].successor }
-  claim every i in 0..marriages {
+  claim is_refused or every i in 0..marriages {
     was = (old @matches)[i].spouse
     i == marriage - 1
       or @matches[i].spouse == if was == suitor { old @spouse(marriage) } else { was }
   }
 
-  if @marriage_of(suitor) is some(former) { @matches[former - 1].spouse = @spouse(marriage) }
-  @matches[marriage - 1].spouse = suitor
+  // A cousin keeps the forebear if it's still allowed, and otherwise has the nearest.
+  claim every i, now in @matches {
+    if now.spouse is some(cousin) and cousin.is_cousin() {
+      if old @marriage_of(cousin) is some(former)
+          and old @forebear(former) is some(had)
+          and had <= i - 1 {
+        now.forebear == had
+      } else {
+        now.forebear == i - 1
+      }
+    }
+  }
+
+  if @too_early(marriage, suitor) is not none { return }
+  var matches = copy @matches, forebear: Generation? = none
+  if @marriage_of(suitor) is some(former) {
+    forebear = @forebear(former)
+    matches[former - 1] = @seating(former, @spouse(marriage), @forebear(marriage))
+  }
+
+  matches[marriage - 1] = @seating(marriage, suitor, forebear)
+  @matches = matches
+}
+
+// This marriage with another spouse, who may have had a forebear before the move.
+fn Plan.seating(self, marriage: Marriage, spouse: Suitor?, had: Generation?) -> Match {
+  var seated = Match { spouse, successor: @successor(marriage), forebear: none }
+  nearest = marriage - 2
+  if spouse?.is_cousin() == true { seated.forebear = min(had else nearest, nearest) }
+  seated
 }
 
 pub fn Plan.dismiss(edit self, marriage: Marriage) {
   claim @spouse(marriage) is none and @successor(marriage) == old @successor(marriage)
   claim differ_only_in(marriage, self, old self)
 
-  @matches[marriage - 1].spouse = none
+  @matches[marriage - 1] = Match { successor: @successor(marriage), spouse: none, forebear: none }
 }
 
 pub fn Plan.choose_successor(edit self, marriage: Marriage, birth: Birth) {
   claim @successor(marriage) == birth and @spouse(marriage) == old @spouse(marriage)
+  claim @forebear(marriage) == old @forebear(marriage)
   claim differ_only_in(marriage, self, old self)
 
   @matches[marriage - 1].successor = birth
+}
+
+pub fn Plan.choose_forebear(edit self, marriage: Marriage, forebear: Generation) {
+  require is_descent_sound(marriage, @spouse(marriage), forebear)
+  claim @matches[marriage - 1] == Match { ..(old @matches)[marriage - 1], forebear }
+  claim differ_only_in(marriage, self, old self)
+
+  @matches[marriage - 1].forebear = forebear
 }
 
 spec fn differ_only_in(marriage: Marriage, a: Plan, b: Plan) -> Bool {

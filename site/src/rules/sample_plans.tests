@@ -1,14 +1,25 @@
-import ./people { Suitor }
+import ./people { Court, Dowry, Suitor }
 import ./plan { Plan }
 import ./plates { Birth }
 
-// A full plan, made from generated values.
+// A full plan with no cousins, made from generated values.
 pub fn shuffled_plan(ranks: [u8; 12], successors: [Birth; 11]) -> Plan {
-  order = Suitor.all.sorted_by(suitor => ranks[Int(suitor)])
-  var plan = Plan()
+  drawn_from(Court { dowries: [Dowry.neither; 12] }, ranks, successors)
+}
+
+// The first in rank stays single. A cousin waits until IV, and has a forebear that goes by rank.
+pub fn drawn_from(court: Court, ranks: [u8; 12], successors: [Birth; 11]) -> Plan {
+  suitors = court.suitors()
+  var waiting = List.filled_by(12, i => i).sorted_by(i => ranks[i]), plan = Plan()
+  _ = waiting.remove(0)
   for marriage in 1..=11 {
-    plan.marry(marriage, order[marriage])
+    turn = waiting.find_where(i => marriage > 3 or not suitors[i].is_cousin())
+    next = waiting.remove(turn else panic("there are suitors enough"))
+    plan.marry(marriage, suitors[next])
     plan.choose_successor(marriage, successors[marriage - 1])
+    if suitors[next].is_cousin() {
+      plan.choose_forebear(marriage, 2 + Int(ranks[next]) % (marriage - 3))
+    }
   }
 
   plan
@@ -33,4 +44,17 @@ pub fn coronation_winner() -> Plan {
   var plan = Plan()
   for i, spouse in spouses { plan.marry(i + 1, spouse) }
   following_the_blue(plan)
+}
+
+// Plan X of the ticket, which wins The Exile.
+pub fn exile_winner() -> Plan {
+  spouses: List<Suitor> = [
+    :lark, :mallow, :bunting, :nettle, :crumb, :dimsey, :fopp, :lady_cousin, :pippin, :lord_cousin,
+    :quince,
+  ]
+  var plan = Plan()
+  for i, spouse in spouses { plan.marry(i + 1, spouse) }
+  for generation in [4, 9, 10, 12] { plan.choose_successor(generation - 1, :younger) }
+  plan.choose_forebear(8, 4)
+  plan
 }

@@ -91,7 +91,9 @@ pub fn Sheet.go_back_to(edit self, earlier: Sheet) {
 }
 
 fn is_same_couple(a: Plan, b: Plan, marriage: Marriage) -> Bool {
-  a.spouse(marriage) == b.spouse(marriage) and heir_birth(a, marriage) == heir_birth(b, marriage)
+  a.spouse(marriage) == b.spouse(marriage)
+    and a.forebear(marriage) == b.forebear(marriage)
+    and heir_birth(a, marriage) == heir_birth(b, marriage)
 }
 
 spec fn has_same_children(court: Court, a: Plan, b: Plan, last: Generation) -> Bool {

@@ -1,6 +1,6 @@
 import ./people { Suitor }
 import ./plates { Birth }
-import ./sample_plans { shuffled_plan }
+import ./sample_plans { drawn_from, exile_winner, shuffled_plan }
 
 fn printed_sheet(plan: Plan) -> Sheet {
   var sheet = Sheet()
@@ -37,7 +37,7 @@ test "a change never alters a child who stays in ink" (
   suitor: Suitor,
   birth: Birth,
 ) {
-  first = shuffled_plan(ranks, successors)
+  first = drawn_from(court, ranks, successors)
   var sheet = printed_sheet(first), second = copy first
   second.marry(changed[0], suitor)
   second.choose_successor(changed[1], birth)
@@ -48,4 +48,12 @@ test "a change never alters a child who stays in ink" (
       expect person_at(court, first, place) == person_at(court, second, place)
     }
   }
+}
+
+test "a new forebear erases the cousin's children, as a new spouse would" {
+  var plan = exile_winner()
+  var sheet = printed_sheet(plan)
+  plan.choose_forebear(10, 4)
+  sheet.revise(plan)
+  expect sheet.printed == 10
 }

@@ -27,7 +27,7 @@ pub fn honor_for(sheet: Sheet, puzzle: Puzzle) -> Honor {
 
   // No sheet is honored with a disaster stamped on it, and a finished one is never refused unless
   // there's a crisis to blame.
-  claim if sheet.printed == 12 {
+  claim if sheet.printed == 12 and sheet.plan.is_drawn_from(puzzle.court) {
     (result == :unearned) == any crisis in puzzle.crises {
       puzzle.verdict(sheet.plan, crisis) is some(:disaster | :wrong_child)
     }

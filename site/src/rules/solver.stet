@@ -2,27 +2,40 @@
 import ./dynasty { child_of }
 import ./history { Puzzle, judge }
 import ./people { Person, Suitor, founder }
-import ./plan { Marriage, Match, Plan }
+import ./plan { Generation, Marriage, Match, Plan, is_descent_sound }
 import ./plates { Birth, Plates }
 
-pub data Advice { marriage: Marriage, spouse: Suitor, successor: Birth }
+pub data Advice {
+  marriage: Marriage,
+  spouse: Suitor,
+  successor: Birth,
+  forebear: Generation? = none,
+} where is_descent_sound(marriage, spouse, forebear)
 
 pub fn Advice.apply(self, edit plan: Plan) {
+  require plan.too_early(@marriage, @spouse) is none
   claim is_followed(self, plan)
   claim if not is_married_above(self, old plan) { agree_above(@marriage, plan, old plan) }
 
   // It alters no other heir, and no other marriage but the one that its spouse comes from.
   claim every i, was in (old plan).matches {
-    spouse = if was.spouse == @spouse { (old plan).spouse(@marriage) } else { was.spouse }
-    i == @marriage - 1 or plan.matches[i] == Match { ..was, spouse }
+    now = plan.matches[i]
+    i == @marriage - 1
+      or if was.spouse == @spouse {
+        now.spouse == (old plan).spouse(@marriage) and now.successor == was.successor
+      } else {
+        now == was
+      }
   }
 
   plan.marry(@marriage, @spouse)
   plan.choose_successor(@marriage, @successor)
+  if @forebear is some(forebear) { plan.choose_forebear(@marriage, forebear) }
 }
 
 spec fn is_followed(advice: Advice, plan: Plan) -> Bool {
-  plan.matches[advice.marriage - 1] == Match { spouse: advice.spouse, successor: advice.successor }
+  plan.matches[advice.marriage - 1]
+    == Match { spouse: advice.spouse, successor: advice.successor, forebear: advice.forebear }
 }
 
 spec fn is_married_above(advice: Advice, plan: Plan) -> Bool {
@@ -40,7 +53,7 @@ pub fn solve(puzzle: Puzzle, wishes: Plan) -> Plan? {
 
   winner = try find_win(puzzle, wishes, may_overrule: true)
   flaw = wishes.first_difference(winner) else return winner
-  free = Suitor.all.filter(suitor => (wishes.marriage_of(suitor) else flaw) >= flaw)
+  free = puzzle.court.suitors().filter(suitor => (wishes.marriage_of(suitor) else flaw) >= flaw)
   for repair in options(wishes, flaw, free) {
     var mended = copy wishes
     repair.apply(edit mended)
@@ -105,7 +118,7 @@ fn Search.extend(edit self, heir: Person) -> Bool {
   if @dead_ends.has(position) { return false }
 
   for step in @choices(marriage) {
-    next = child_of(heir, @puzzle.court, step.spouse, step.successor)
+    next = child_of(heir, @puzzle.court.person(step.spouse), step.spouse.side, step.successor)
     if @puzzle.crisis_in(marriage + 1) is some(crisis)
         and judge(crisis.need, next, step.successor) != :triumph {
       continue
@@ -121,7 +134,7 @@ fn Search.extend(edit self, heir: Person) -> Bool {
 }
 
 fn Search.choices(self, marriage: Marriage) -> List<Advice> {
-  free = Suitor.all.filter(suitor => @steps.all(step => step.spouse != suitor))
+  free = @puzzle.court.suitors().filter(suitor => @steps.all(step => step.spouse != suitor))
   if @may_overrule { return options(@wishes, marriage, free) }
   match @wishes.spouse(marriage) {
     some(spouse) => [Advice { marriage, spouse, successor: @wishes.successor(marriage) }]

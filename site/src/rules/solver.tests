@@ -16,7 +16,7 @@ fn puzzle_around(court: Court, plan: Plan, is_demanded: [Bool; 11]) -> Puzzle {
     })
   }
 
-  Puzzle { court, crises }
+  Puzzle { court: Court { dowries: court.dowries }, crises }
 }
 
 test "advice works down any plan, and ends in a win" (
@@ -84,7 +84,7 @@ test "if some way of mending its marriage wins at once, so does the advice" (
   slip.apply(edit plan)
   advice = advise(puzzle, plan) else return
   above = plan.matches[..advice.marriage - 1].filter_map(it => it.spouse)
-  free = Suitor.all.filter(suitor => not above.has(suitor))
+  free = puzzle.court.suitors().filter(suitor => not above.has(suitor))
   is_one_step_away = free.any(
     spouse => Birth.all.any(successor => wins_at_once(puzzle, plan, Advice {
       ..advice,
@@ -105,7 +105,7 @@ fn can_be_finished(puzzle: Puzzle, plan: Plan, from: Int) -> Bool {
   is_sound =
     puzzle.crises.all(it => it.generation > from or puzzle.verdict(plan, it) == some(:triumph))
   if not is_sound or from == 12 { return is_sound }
-  for suitor in Suitor.all {
+  for suitor in puzzle.court.suitors() {
     if plan.marriage_of(suitor) is some(marriage) and marriage < from { continue }
     for birth in Birth.all {
       var tried = copy plan
