@@ -1,25 +1,36 @@
 // Follows a plate up the family tree. This reads only the plan's wiring and never an ink, so it
 // works on a part of the tree that hasn't been printed yet.
-import ./dynasty { Place, heir_birth, person_at }
+import ./dynasty { Place, heir_birth, passed_over, person_at }
 import ./people { Court }
-import ./plan { Match, Plan, marriages }
+import ./plan { Marriage, Match, Plan, marriages }
 import ./plates { Ink, Side }
 
 // One plate in one person's hands.
 pub data Slot { place: Place, side: Side }
 
-pub fn is_outsider(place: Place) -> Bool { place.role == :spouse or place.generation == 1 }
+// The forebear's plate that a cousin holds here, or none if this is any other plate.
+pub fn heirloom(plan: Plan, slot: Slot) -> Slot? {
+  marriage = try Marriage.of(slot.place.generation)
+  if slot.place.role != :spouse or slot.side != plan.spouse_side(marriage) { return none }
+  Slot { place: passed_over(plan, try plan.forebear(marriage)), side: slot.side }
+}
+
+pub fn is_brought_in(plan: Plan, slot: Slot) -> Bool {
+  not is_child(slot.place) and heirloom(plan, slot) is none
+}
+
+fn is_child(place: Place) -> Bool { place.role != :spouse and place.generation > 1 }
 
 // Which parent gives a child which plate isn't known until a lord or a lady fills the marriage.
 fn is_undecided(plan: Plan, place: Place) -> Bool {
-  not is_outsider(place) and plan.spouse(place.generation - 1) is none
+  is_child(place) and plan.spouse(place.generation - 1) is none
 }
 
-// Where the plate's pipe starts, a generation earlier, or none if its holder brought it in.
+// Where the plate's pipe or road starts, or none if its holder brought it in.
 pub fn source(plan: Plan, slot: Slot) -> Slot? {
-  claim (result is none) == is_outsider(slot.place)
+  claim (result is none) == is_brought_in(plan, slot)
 
-  :born(birth) = slot.place.role else return none
+  :born(birth) = slot.place.role else return heirloom(plan, slot)
   if slot.place.generation == 1 { return none }
   generation = slot.place.generation - 1
   role: dynasty.Role = if slot.side == plan.spouse_side(generation) {
@@ -36,7 +47,8 @@ pub fn source(plan: Plan, slot: Slot) -> Slot? {
 pub fn trail(plan: Plan, slot: Slot) -> List<Slot> {
   claim result.size >= 1 and result[0] == slot
   claim if result.last() is some(end) {
-    is_outsider(end.place) or plan.matches[end.place.generation - 2].spouse is none
+    is_brought_in(plan, end)
+      or (end.place.role != :spouse and plan.matches[end.place.generation - 2].spouse is none)
   }
 
   claim every i in 1..result.size { source(plan, result[i - 1]) == result[i] }
@@ -70,7 +82,7 @@ proof fn source_held_the_plate(court: Court, plan: Plan, slot: Slot) {
 pub proof fn trail_is_true(court: Court, plan: Plan, slot: Slot, step: Int) {
   require 0 <= step < trail(plan, slot).size and ink_at(court, plan, slot) is not none
   claim ink_at(court, plan, trail(plan, slot)[step]) == ink_at(court, plan, slot)
-  claim if step == trail(plan, slot).size - 1 { is_outsider(trail(plan, slot)[step].place) }
+  claim if step == trail(plan, slot).size - 1 { is_brought_in(plan, trail(plan, slot)[step]) }
   claim if step == trail(plan, slot).size - 1 and ink_at(court, plan, slot) == some(:blue) {
     trail(plan, slot)[step].place == Place { generation: 1, role: :born(:elder) }
   }
@@ -85,7 +97,7 @@ pub proof fn trail_is_true(court: Court, plan: Plan, slot: Slot, step: Int) {
 pub proof fn trail_is_no_guess(plan: Plan, filled: Plan, slot: Slot, step: Int) {
   require every i in 0..marriages {
     plan.matches[i] == filled.matches[i]
-      or plan.matches[i] == Match { ..filled.matches[i], spouse: none }
+      or plan.matches[i] == Match { ..filled.matches[i], spouse: none, forebear: none }
   }
 
   require 0 <= step < trail(plan, slot).size

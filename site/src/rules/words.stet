@@ -5,7 +5,7 @@ import ./people { Person }
 import ./plan { Generation, Plan }
 import ./plates { Birth, Ink }
 import ./solver { Advice }
-import ./tracing { Slot, is_outsider, trail }
+import ./tracing { Slot, heirloom, is_brought_in, trail }
 
 const numerals: List<Text> = [
   "I", "II", "III", "IV", "V", "VI", "VII", "VIII", "IX", "X", "XI", "XII",
@@ -58,7 +58,7 @@ pub fn demand(need: Need) -> Text {
 pub fn provenance(plan: Plan, slot: Slot, ink: Ink?) -> Text {
   hands = trail(plan, slot)
   origin = hands[hands.size - 1].place
-  if not is_outsider(origin) {
+  if not is_brought_in(plan, hands[hands.size - 1]) {
     vacancy = "generation {numeral(origin.generation - 1)}"
     return "Who brings this plate depends on whether a lord or a lady marries into {vacancy}."
   }
@@ -67,6 +67,12 @@ pub fn provenance(plan: Plan, slot: Slot, ink: Ink?) -> Text {
   plate = if ink is some(it) { "{it.name} plate" } else { "plate" }
   arrival = "This {plate} came in with {name(plan, origin)} in {when}"
   if hands.size == 1 { return "{arrival}." }
+  exiles = hands.reversed().filter_map(it => heirloom(plan, it)).map(it => name(plan, it.place))
+  if not exiles.is_empty() {
+    return "{arrival}, goes abroad with {exiles.join(" and again with ")}, "
+      + "and comes home to {name(plan, slot.place)}."
+  }
+
   "{arrival}, and is handed down {times(hands.size - 1)} to {name(plan, slot.place)}."
 }
 
