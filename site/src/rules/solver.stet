@@ -1,8 +1,10 @@
 // Searches for a way to fulfill a chronicle, and for advice that leads a player to one.
-import ./dynasty { child_of }
+import ./dynasty { Family, heir_of, wed }
 import ./history { Puzzle, judge }
-import ./people { Person, Suitor, founder }
-import ./plan { Generation, Marriage, Match, Plan, is_descent_sound }
+import ./people { Suitor }
+import ./plan {
+  Generation, Marriage, Match, Plan, allowed_forebears, is_descent_sound, is_forebear_allowed,
+}
 import ./plates { Birth, Plates }
 
 pub data Advice {
@@ -67,7 +69,7 @@ fn find_win(puzzle: Puzzle, wishes: Plan, may_overrule: Bool) -> Plan? {
   claim if result is some(plan) { puzzle.is_fulfilled_by(plan) }
 
   var search = Search { puzzle, wishes, may_overrule }
-  if not search.extend(founder) { return none }
+  if not search.extend() { return none }
   var plan = Plan()
   for step in search.steps { step.apply(edit plan) }
   if not puzzle.is_fulfilled_by(plan) { panic("the search meets every crisis on its way") }
@@ -99,6 +101,7 @@ pub fn advise(puzzle: Puzzle, plan: Plan) -> Advice? {
     marriage,
     spouse: solution.spouse(marriage) else panic("a winning plan has no gaps"),
     successor: solution.successor(marriage),
+    forebear: solution.forebear(marriage),
   }
 }
 
@@ -108,25 +111,40 @@ type Search {
   wishes: Plan,
   may_overrule: Bool,
   steps: List<Advice> = [],
-  dead_ends: Set<(Int, Plates)> = Set(),
+  families: List<Family> = [],
+  dead_ends: Set<Position> = Set(),
 }
 
-// Adds the marriages from this heir down, or returns false and leaves the steps as they were.
-fn Search.extend(edit self, heir: Person) -> Bool {
+// All that the marriages so far mean for those to come.
+data Position { spent: Int, heir: Plates, for_the_lord: Int, for_the_lady: Int }
+
+// Adds the rest of the marriages, or returns false and leaves the steps as they were.
+fn Search.extend(edit self) -> Bool {
   marriage = Marriage.of(@steps.size + 1) else return true
-  position = (@spent(), heir.plates)
+  position = Position {
+    spent: @spent(),
+    heir: heir_of(@families, marriage).plates,
+    for_the_lord: @waiting_abroad(:lord_cousin),
+    for_the_lady: @waiting_abroad(:lady_cousin),
+  }
+
   if @dead_ends.has(position) { return false }
 
   for step in @choices(marriage) {
-    next = child_of(heir, @puzzle.court.person(step.spouse), step.spouse.side, step.successor)
-    if @puzzle.crisis_in(marriage + 1) is some(crisis)
-        and judge(crisis.need, next, step.successor) != :triumph {
+    arranged = Match { spouse: step.spouse, successor: step.successor, forebear: step.forebear }
+    family = wed(@puzzle.court, @families, marriage, arranged)
+    if @puzzle.crises.any(
+      it => it.generation == marriage + 1
+        and judge(it.need, family.heir, step.successor) != :triumph
+    ) {
       continue
     }
 
     @steps.push(step)
-    if @extend(next) { return true }
+    @families.push(family)
+    if @extend() { return true }
     _ = @steps.pop()
+    _ = @families.pop()
   }
 
   @dead_ends.add(position)
@@ -134,32 +152,62 @@ fn Search.extend(edit self, heir: Person) -> Bool {
 }
 
 fn Search.choices(self, marriage: Marriage) -> List<Advice> {
-  free = @puzzle.court.suitors().filter(suitor => @steps.all(step => step.spouse != suitor))
-  if @may_overrule { return options(@wishes, marriage, free) }
-  match @wishes.spouse(marriage) {
-    some(spouse) => [Advice { marriage, spouse, successor: @wishes.successor(marriage) }]
-    none => options(@wishes, marriage, free.filter(suitor => @wishes.marriage_of(suitor) is none))
+  Match { spouse, successor, forebear } = @wishes.matches[marriage - 1]
+  if not @may_overrule and spouse is some(wished) {
+    return [Advice { marriage, spouse: wished, successor, forebear }]
   }
+
+  free = @puzzle.court.suitors().filter(suitor => @steps.all(step => step.spouse != suitor))
+  options(@wishes, marriage, free.filter(it => @may_overrule or @wishes.marriage_of(it) is none))
 }
 
 // The player's own choice comes first, and then the suitors who aren't wanted elsewhere.
 fn options(wishes: Plan, marriage: Marriage, suitors: [Suitor]) -> List<Advice> {
   wished = wishes.successor(marriage)
-  suitors
-    .sorted_by(
-      suitor => (wishes.spouse(marriage) != suitor, wishes.marriage_of(suitor) is not none)
-    )
-    .flat_map(spouse => [wished, wished.other()].map(successor => Advice {
-      marriage,
-      spouse,
-      successor,
-    }))
+  var found = List<Advice>()
+  for spouse in suitors.sorted_by(
+    suitor => (wishes.spouse(marriage) != suitor, wishes.marriage_of(suitor) is not none)
+  ) {
+    for successor in [wished, wished.other()] {
+      for forebear in forebears_for(wishes, marriage, spouse) {
+        found.push(Advice { marriage, spouse, successor, forebear })
+      }
+    }
+  }
+
+  found
+}
+
+// The forebear that a cousin already has comes first, and then the others from the nearest up.
+fn forebears_for(wishes: Plan, marriage: Marriage, suitor: Suitor) -> List<Generation?> {
+  if not suitor.is_cousin() { return [none] }
+  wished = wishes.matches.first_where(it => it.spouse == suitor)?.forebear
+  allowed_forebears(marriage).map(it => some(it)).sorted_by(it => it != wished)
 }
 
 // Suitors with the same side and plates are interchangeable, so this counts how many of each of
-// the eight kinds are married, with a hexadecimal digit for each kind.
+// the eight kinds are married, with a hexadecimal digit for each kind, and one for each cousin.
 fn Search.spent(self) -> Int {
-  @steps.sum(
-    step => 16.pow(Int(@puzzle.court.dowries[Int(step.spouse)]) * 2 + Int(step.spouse.side))
-  )
+  @steps.sum(step => {
+    kind = if step.spouse.is_cousin() { 4 } else { Int(@puzzle.court.dowries[Int(step.spouse)]) }
+    16.pow(kind * 2 + Int(step.spouse.side))
+  })
+}
+
+// Forebears who'd give a cousin the same ink are interchangeable too. This has a bit for each ink
+// that the cousin could bring to the next marriage, and three more for each of the two after it.
+fn Search.waiting_abroad(self, cousin: Suitor) -> Int {
+  if not @puzzle.court.has_cousins or @steps.any(step => step.spouse == cousin) { return 0 }
+  wished = @wishes.matches.first_where(it => it.spouse == cousin)?.forebear
+  var inks = 0
+  for i, family in @families {
+    forebear = i + 2
+    if not @may_overrule and wished is not none and wished != forebear { continue }
+    ink = Int(family.spare.plates.at(cousin.side))
+    for wait in 0..3 {
+      if is_forebear_allowed(@steps.size + 1 + wait, forebear) { inks |= 1 << (3 * wait + ink) }
+    }
+  }
+
+  inks
 }

@@ -1,7 +1,7 @@
 import ./dynasty { heir_birth, heirs }
 import ./history { Crisis }
 import ./people { Court, Dowry }
-import ./sample_plans { following_the_blue, shuffled_plan }
+import ./sample_plans { drawn_from, following_the_blue }
 
 // Demands of the chosen generations just what this plan gives them, so it has a solution.
 fn puzzle_around(court: Court, plan: Plan, is_demanded: [Bool; 11]) -> Puzzle {
@@ -16,7 +16,7 @@ fn puzzle_around(court: Court, plan: Plan, is_demanded: [Bool; 11]) -> Puzzle {
     })
   }
 
-  Puzzle { court: Court { dowries: court.dowries }, crises }
+  Puzzle { court, crises }
 }
 
 test "advice works down any plan, and ends in a win" (
@@ -26,8 +26,8 @@ test "advice works down any plan, and ends in a win" (
   is_demanded: [Bool; 11],
 ) {
   set_time_limit(120s)
-  puzzle = puzzle_around(court, shuffled_plan(ranks[0], successors[0]), is_demanded)
-  var plan = shuffled_plan(ranks[1], successors[1]), settled = 0
+  puzzle = puzzle_around(court, drawn_from(court, ranks[0], successors[0]), is_demanded)
+  var plan = drawn_from(court, ranks[1], successors[1]), settled = 0
   while advise(puzzle, plan) is some(advice) {
     expect advice.marriage > settled
     settled = advice.marriage
@@ -43,7 +43,7 @@ test "advice leaves alone the marriages that could still win" (
   successors: [Birth; 11],
   gap: Marriage,
 ) {
-  var plan = shuffled_plan(ranks, successors)
+  var plan = drawn_from(court, ranks, successors)
   puzzle = puzzle_around(court, plan, [true; 11])
   expect advise(puzzle, plan) is none
   plan.dismiss(gap)
@@ -57,7 +57,7 @@ test "if filling a plan's gaps can win, advice changes nothing else" (
   is_gap: [Bool; 11],
 ) {
   set_time_limit(120s)
-  winner = following_the_blue(shuffled_plan(ranks, [Birth.elder; 11]))
+  winner = following_the_blue(drawn_from(court, ranks, [Birth.elder; 11]))
   puzzle = puzzle_around(court, winner, is_demanded)
   var plan = copy winner
   for i in 0..11 {
@@ -79,20 +79,37 @@ test "if some way of mending its marriage wins at once, so does the advice" (
   slip: Advice,
 ) {
   set_time_limit(120s)
-  var plan = following_the_blue(shuffled_plan(ranks, [Birth.elder; 11]))
+  var plan = following_the_blue(drawn_from(court, ranks, [Birth.elder; 11]))
   puzzle = puzzle_around(court, plan, is_demanded)
+
+  // The page offers no other suitor, and refuses to marry a cousin early.
+  if not court.offers(slip.spouse) or plan.too_early(slip.marriage, slip.spouse) is not none {
+    return
+  }
+
   slip.apply(edit plan)
   advice = advise(puzzle, plan) else return
-  above = plan.matches[..advice.marriage - 1].filter_map(it => it.spouse)
-  free = puzzle.court.suitors().filter(suitor => not above.has(suitor))
-  is_one_step_away = free.any(
-    spouse => Birth.all.any(successor => wins_at_once(puzzle, plan, Advice {
-      ..advice,
-      spouse,
-      successor,
-    }))
-  )
+  is_one_step_away =
+    every_move(court, plan, advice.marriage).any(it => wins_at_once(puzzle, plan, it))
   expect wins_at_once(puzzle, plan, advice) == is_one_step_away
+}
+
+// Each way to arrange this marriage that leaves those above it alone.
+fn every_move(court: Court, plan: Plan, marriage: Marriage) -> List<Advice> {
+  var moves = List<Advice>()
+  for spouse in court.suitors().filter(it => (plan.marriage_of(it) else marriage) >= marriage) {
+    for successor in Birth.all {
+      if spouse.is_cousin() {
+        for forebear in 2..=marriage - 2 {
+          moves.push(Advice { marriage, spouse, successor, forebear })
+        }
+      } else {
+        moves.push(Advice { marriage, spouse, successor })
+      }
+    }
+  }
+
+  moves
 }
 
 fn wins_at_once(puzzle: Puzzle, take plan: Plan, advice: Advice) -> Bool {
@@ -105,14 +122,10 @@ fn can_be_finished(puzzle: Puzzle, plan: Plan, from: Int) -> Bool {
   is_sound =
     puzzle.crises.all(it => it.generation > from or puzzle.verdict(plan, it) == some(:triumph))
   if not is_sound or from == 12 { return is_sound }
-  for suitor in puzzle.court.suitors() {
-    if plan.marriage_of(suitor) is some(marriage) and marriage < from { continue }
-    for birth in Birth.all {
-      var tried = copy plan
-      tried.marry(from, suitor)
-      tried.choose_successor(from, birth)
-      if can_be_finished(puzzle, tried, from + 1) { return true }
-    }
+  for move in every_move(puzzle.court, plan, from) {
+    var tried = copy plan
+    move.apply(edit tried)
+    if can_be_finished(puzzle, tried, from + 1) { return true }
   }
 
   false
@@ -130,7 +143,7 @@ test "advice begins at the very first marriage from which there's no way to win"
   birth: Birth,
 ) {
   set_time_limit(120s)
-  var plan = following_the_blue(shuffled_plan(ranks, [Birth.elder; 11]))
+  var plan = following_the_blue(drawn_from(court, ranks, [Birth.elder; 11]))
   puzzle = puzzle_around(court, plan, is_demanded)
   plan.marry(slip, plan.spouse(swapped) else panic("the plan is full"))
   plan.choose_successor(slip, birth)
@@ -139,7 +152,7 @@ test "advice begins at the very first marriage from which there's no way to win"
 }
 
 test "the search finds a win that needs the blue to the very end" (court: Court, ranks: [u8; 12]) {
-  winner = following_the_blue(shuffled_plan(ranks, [Birth.elder; 11]))
+  winner = following_the_blue(drawn_from(court, ranks, [Birth.elder; 11]))
   expect heirs(court, winner)[11].plates.has(:blue)
   expect solve(puzzle_around(court, winner, [true; 11]), Plan()) is not none
 }

@@ -1,5 +1,5 @@
 // What generations and people are called.
-import ./dynasty { Place }
+import ./dynasty { Place, heir_birth }
 import ./history { Need }
 import ./people { Person }
 import ./plan { Generation, Plan }
@@ -84,17 +84,34 @@ fn times(count: Int) -> Text {
   }
 }
 
-pub fn explain(advice: Advice, plan: Plan) -> Text {
-  child = "{advice.successor.name} child"
-  if plan.spouse(advice.marriage) == advice.spouse {
-    return "The {child} had better be the heir of generation {numeral(advice.marriage + 1)}."
-  }
+// Such as "the elder of IV".
+pub fn forebear(plan: Plan, generation: Generation) -> Text {
+  "the {heir_birth(plan, generation).other().name} of {numeral(generation)}"
+}
 
-  wedding = "{advice.spouse.title()} marries into generation {numeral(advice.marriage)}, "
-    + "and their {child} carries on."
+pub fn explain(advice: Advice, plan: Plan) -> Text {
+  if plan.spouse(advice.marriage) == advice.spouse { return amendment(advice, plan) }
+  descent = advice.forebear.map(it => " with {forebear(plan, it)} as forebear") else ""
+  wedding = "{advice.spouse.title()} marries into generation {numeral(advice.marriage)}{descent}, "
+    + "and their {advice.successor.name} child carries on."
   former = plan.marriage_of(advice.spouse) else return wedding
   match plan.spouse(advice.marriage) {
     some(displaced) => "{wedding} {displaced.title()} moves to generation {numeral(former)}."
     none => "{wedding} That leaves generation {numeral(former)} unwed."
   }
+}
+
+// For a hint that keeps the spouse.
+fn amendment(advice: Advice, plan: Plan) -> Text {
+  var changes = List<Text>()
+  if advice.forebear is some(generation) and plan.forebear(advice.marriage) != generation {
+    changes.push("{advice.spouse.title()}'s forebear had better be {forebear(plan, generation)}.")
+  }
+
+  if advice.successor != plan.successor(advice.marriage) {
+    heir = "the heir of generation {numeral(advice.marriage + 1)}"
+    changes.push("The {advice.successor.name} child had better be {heir}.")
+  }
+
+  changes.join(" ")
 }

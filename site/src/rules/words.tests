@@ -1,4 +1,4 @@
-import ./sample_plans { shuffled_plan }
+import ./sample_plans { exile_winner, shuffled_plan }
 
 test "a hint that calls off a later marriage says which" {
   var plan = Plan()
@@ -25,4 +25,18 @@ test "a hint that brings in a spouse names just the generations whose spouse it 
     is_changed = after.spouse(marriage) != before.spouse(marriage)
     expect said.contains("generation {numeral(marriage)} ") == is_changed
   }
+}
+
+test "a hint says which forebear it chooses, and names nothing that it leaves alone" {
+  plan = exile_winner()
+  advice = Advice { marriage: 8, spouse: :lady_cousin, successor: :younger, forebear: 5 }
+  forebear_changes = "Lady Cousin's forebear had better be the younger of V."
+  heir_changes = "The elder child had better be the heir of generation IX."
+  expect explain(advice, plan) == forebear_changes
+  expect explain(Advice { ..advice, successor: :elder }, plan)
+    == "{forebear_changes} {heir_changes}"
+  expect explain(Advice { ..advice, successor: :elder, forebear: 4 }, plan) == heir_changes
+  expect explain(Advice { ..advice, marriage: 6, forebear: 4 }, plan)
+    == "Lady Cousin marries into generation VI with the elder of IV as forebear, "
+      + "and their younger child carries on. Lord Dimsey moves to generation VIII."
 }
