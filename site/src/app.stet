@@ -8,7 +8,7 @@ import ./desk/suitors { Carried, Suitors }
 import ./desk/timeline { Timeline }
 import ./desk/tools { Tools }
 import ./front/colophon { Colophon }
-import ./front/masthead { Masthead }
+import ./front/masthead { CousinRules, Masthead }
 import ./state/carrying
 import ./state/game
 import ./state/planning
@@ -50,6 +50,7 @@ view Page() {
       <Masthead/>
       <tabs.Panel id="chronicles" class="chronicle">
         <Timeline/>
+        if game.court.has_cousins { <CousinRules/> }
         <Tree/>
         if press.is_finished { <Colophon/> }
       </tabs.Panel>

@@ -6,7 +6,7 @@ import ./playing {
   arrange_the_coronation, choose, noses, open_saved, print_at_once, saved_shelf, saved_text, speech,
   spouses,
 }
-import ./rules/sample_plans { shuffled_plan }
+import ./rules/sample_plans { drawn_from }
 import ./rules/sheet { Sheet }
 import ./rules/shelf { Folio, Honor, Shelf }
 
@@ -23,7 +23,7 @@ fn full_shelf() -> Shelf {
   for book in Book.all {
     var sheet = Sheet(), ranks: [u8; 12] = [0; 12]
     ranks[Int(book)] = 1
-    sheet.revise(shuffled_plan(ranks, [:elder; 11]))
+    sheet.revise(drawn_from(book.chronicle().puzzle.court, ranks, [:elder; 11]))
     sheet.pull()
     shelf.folios[book.name] = Folio { sheet, best: Honor.all[1 + Int(book) % 2] }
   }
@@ -73,7 +73,7 @@ test "any kind of damage to a sheet costs just that sheet, and is told of when i
   tab.click("Hint")
   tab.reload()
   expect spouses(tab).size == 1 and not speech(tab).contains("be read")
-  expect tab.texts(css(".seal")) == ["✓", "★", "✓", "★", "✓"]
+  expect tab.texts(css(".seal")) == ["✓", "★", "✓", "★", "✓", "★"]
   for other in Book.all.filter(it => it != book and it != :pink_season) {
     expect saved_shelf(tab).folio(other.name) == shelf.folio(other.name)
   }

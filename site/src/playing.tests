@@ -1,7 +1,8 @@
 // Steps and readings that the page tests share.
 import json
-import test_tabs { BrowserTab, css, open_blank_tab }
+import test_tabs { BrowserTab, css, open_blank_tab, open_tab, role }
 import ./chronicles/library { Book }
+import ./rules/plan { Plan }
 import ./rules/sheet { Sheet }
 import ./rules/shelf { Shelf }
 
@@ -54,6 +55,40 @@ pub fn arrange_the_coronation(tab: BrowserTab) {
   choose(tab, ["Lady Pippin", "Lady Quince", "Lord Fopp", "Lady Rue", "Lord Gannet"])
   for generation in [4, 7, 8, 11] { tab.click("Younger is heir {generation}") }
 }
+
+pub fn open_exile() -> BrowserTab {
+  tab = open_tab("/")
+  tab.click("The Exile")
+  tab
+}
+
+// Plan X of the ticket, except that each cousin has the nearest forebear.
+pub fn marry_off_the_exile(tab: BrowserTab) {
+  choose(tab, ["Lady Lark", "Lady Mallow", "Lord Bunting", "Lady Nettle", "Lord Crumb", "Lord Dimsey"])
+  choose(tab, ["Lord Fopp", "Lady Cousin", "Lady Pippin", "Lord Cousin", "Lady Quince"])
+  for generation in [4, 9, 10, 12] { tab.click("Younger is heir {generation}") }
+}
+
+// Opens a sheet that has this plan in pencil.
+pub fn open_arranged(book: Book, plan: Plan) -> BrowserTab {
+  var sheet = Sheet()
+  sheet.revise(plan)
+  open_sheet(book, sheet)
+}
+
+pub fn open_printed(book: Book, plan: Plan) -> BrowserTab {
+  var sheet = Sheet()
+  sheet.revise(plan)
+  sheet.pull()
+  open_sheet(book, sheet)
+}
+
+pub fn choose_forebear(tab: BrowserTab, cousin: Str, forebear: Str) {
+  tab.click("{cousin}'s forebear")
+  tab.click(role(:option, forebear))
+}
+
+pub fn forebears(tab: BrowserTab) -> List<Text> { tab.texts(css(".descent [aria-haspopup]")) }
 
 pub fn print_at_once(tab: BrowserTab) {
   tab.click("Pull the lever")

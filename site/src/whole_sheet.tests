@@ -3,23 +3,16 @@
 import random
 import test_tabs { BrowserTab, css }
 import ./chronicles/library { Book }
-import ./playing
+import ./playing { open_printed }
+import ./rules/dynasty { Place, Role }
 import ./rules/history { Need }
-import ./rules/people { Dowry }
+import ./rules/plain_model { Held, deal, held_by }
 import ./rules/plan { Marriage, Plan }
 import ./rules/plates { Birth }
-import ./rules/sample_plans { following_the_blue, shuffled_plan }
-import ./rules/sheet { Sheet }
+import ./rules/sample_plans { drawn_from, following_the_blue, shuffled_plan }
 import ./rules/words { numeral }
 
 with test_tabs
-
-table inks_of(dowry: Dowry) -> List<Text> {
-  :both    => ["pink", "pink"]
-  :left    => ["pink", "blank"]
-  :right   => ["blank", "pink"]
-  :neither => ["blank", "blank"]
-}
 
 fn is_overprinted(inks: [Text]) -> Bool { inks.has("blue") and inks.has("pink") }
 
@@ -31,11 +24,8 @@ fn is_satisfied(need: Need, inks: [Text], birth: Birth) -> Bool {
   }
 }
 
-fn open_printed(book: Book, plan: Plan) -> BrowserTab {
-  var sheet = Sheet()
-  sheet.revise(plan)
-  sheet.pull()
-  playing.open_sheet(book, sheet)
+fn inks_at(tree: Map<Place, List<Held>>, generation: Int, role: Role) -> List<Text> {
+  held_by(tree, generation, role).map(it => it.ink)
 }
 
 fn expect_sitter(tab: BrowserTab, generation: Int, role: Str, inks: [Text]) {
@@ -47,11 +37,11 @@ fn expect_sitter(tab: BrowserTab, generation: Int, role: Str, inks: [Text]) {
 }
 
 // Reading a sheet takes seconds, so each chronicle gets one plan. The first loses the blue in
-// generation IX, the next in X, and so on, and the last keeps it.
+// generation IX, the next in X, and so on, and from the fifth on they keep it.
 fn plan_for(book: Book) -> Plan {
   var rng = random.new(Int(book)), ranks: [u8; 12] = [0; 12]
   for edit rank in ranks { rank = u8(rng.below(256)) }
-  var plan = following_the_blue(shuffled_plan(ranks, [Birth.elder; 11]))
+  var plan = following_the_blue(drawn_from(book.chronicle().puzzle.court, ranks, [Birth.elder; 11]))
   if Marriage.of(8 + Int(book)) is some(slip) {
     plan.choose_successor(slip, plan.successor(slip).other())
   }
@@ -65,16 +55,11 @@ test "a shuffled plan for each chronicle is drawn and judged as the rules say" {
   plan = plan_for(book)
   puzzle = book.chronicle().puzzle
   tab = open_printed(book, plan)
-  var heir: List<Text> = ["blue", "pink"]
+  tree = deal(puzzle.court, plan)
   for i, arranged in plan.matches {
     (above, below) = (i + 1, i + 2)
-    suitor = arranged.spouse else panic("the plan is full")
-    spouse = inks_of(puzzle.court.dowries[Int(suitor)])
-    expect_sitter(tab, above, "spouse", spouse)
-
-    (lord, lady) = if suitor.title().starts_with("Lord") { (spouse, heir) } else { (heir, spouse) }
-    elder: List<Text> = [lord[0], lady[0]]
-    younger: List<Text> = [lord[1], lady[1]]
+    expect_sitter(tab, above, "spouse", inks_at(tree, above, :spouse))
+    (elder, younger) = (inks_at(tree, below, :born(:elder)), inks_at(tree, below, :born(:younger)))
     expect_sitter(tab, below, "elder", elder)
     expect_sitter(tab, below, "younger", younger)
     for n, ink in elder + younger {
@@ -105,14 +90,12 @@ data Plight { would_do: Bool, holds_blue: Bool, is_nose_needed_later: Bool, is_b
 // The plight at a plan's first disaster, and what he should say of it.
 fn first_disaster(book: Book, plan: Plan) -> (Plight, Text)? {
   puzzle = book.chronicle().puzzle
-  var heir: List<Text> = ["blue", "pink"], remedy = "Change a marriage above it, and pull again."
+  tree = deal(puzzle.court, plan)
+  var remedy = "Change a marriage above it, and pull again."
   for i, arranged in plan.matches {
-    suitor = try arranged.spouse
-    spouse = inks_of(puzzle.court.dowries[Int(suitor)])
-    (lord, lady) = if suitor.title().starts_with("Lord") { (spouse, heir) } else { (heir, spouse) }
-    (share, here) = (Int(arranged.successor), "generation {numeral(i + 2)}")
-    other: List<Text> = [lord[1 - share], lady[1 - share]]
-    heir = [lord[share], lady[share]]
+    here = "generation {numeral(i + 2)}"
+    heir = inks_at(tree, i + 2, :born(arranged.successor))
+    other = inks_at(tree, i + 2, :born(arranged.successor.other()))
     if other.has("blue") { remedy = "The blue left the line in {here}." }
     crisis = puzzle.crises.first_where(it => it.generation == i + 2) else continue
     if is_satisfied(crisis.need, heir, arranged.successor) { continue }

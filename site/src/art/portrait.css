@@ -4,6 +4,18 @@
 .wash { fill: var(--plate); opacity: 0.62; translate: var(--slip) }
 .wash.ink-blank { fill: none }
 
+.sketch {
+  display: block;
+  width: 100%;
+  aspect-ratio: 130 / 160;
+  border: 1.5px dashed var(--pencil);
+  fill: none;
+  stroke: var(--pencil);
+  stroke-width: 1.3;
+}
+
+.guides { stroke-dasharray: 1 6; stroke-linecap: round; stroke-width: 2 }
+
 .slip-0 { --slip: 1.5px 1px }
 .slip-1 { --slip: -1.3px 1.3px }
 .slip-2 { --slip: 1.2px -1.2px }

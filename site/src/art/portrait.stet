@@ -50,6 +50,15 @@ pub view Portrait(person: Person, costume: Costume, facing: Side, seed: Int) {
   </svg>
 }
 
+// It stands in for the portrait of anyone who's still in pencil.
+pub view Sketch() {
+  <svg class="sketch" viewBox="0 0 130 160" aria-hidden="true">
+    <path class="guides" d="M33 2 V158 M97 2 V158"/>
+    <ellipse cx="65" cy="72" rx="24" ry="34"/>
+    <path d="M22 156 Q24 124 54 118 V103 M108 156 Q106 124 76 118 V103"/>
+  </svg>
+}
+
 pub view Figure(face: Face, costume: Costume, is_snub: Bool) {
   <g class="figure skin-{face.airs.skin.name} hair-{face.looks.hair_color.name}">
     <Shapes class="chin" shapes={features.head(face.looks.chin)}/>

@@ -1,14 +1,15 @@
-// The chronicles, from the gentlest to the hardest.
+// The chronicles, from the gentlest to the hardest, and then likewise for those with cousins.
 import ../rules/chronicle { Chronicle }
 import ../rules/plan { Plan }
 import ../rules/solver { solve }
 import ./coronation
+import ./exile
 import ./lean_years
 import ./pink_season
 import ./revolution
 import ./whole_truth
 
-pub type Book = coronation | lean_years | pink_season | revolution | whole_truth
+pub type Book = coronation | lean_years | pink_season | revolution | whole_truth | exile
 
 pub fn Book.chronicle(self) -> read Chronicle {
   match self {
@@ -17,6 +18,7 @@ pub fn Book.chronicle(self) -> read Chronicle {
     :pink_season => pink_season.tale
     :revolution => revolution.tale
     :whole_truth => whole_truth.tale
+    :exile => exile.tale
   }
 }
 

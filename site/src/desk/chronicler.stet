@@ -81,7 +81,7 @@ fn answer(asked: Topic) -> Text {
   match asked {
     :remark(text) => text
     :plate(slot) =>
-      words.provenance(game.arranged, slot, press.shown(slot.place)?.plates.at(slot.side))
+      words.provenance(game.arranged, slot, press.shown_ink(slot))
   }
 }
 

@@ -1,14 +1,16 @@
 // The supply of suitors, with the lords on the left as they stand in a marriage.
 import ../art/costumes
 import ../art/plate { Plate }
-import ../art/portrait { Portrait }
-import ../rules/people { Suitor }
+import ../art/portrait { Portrait, Sketch }
+import ../rules/dynasty { Place }
+import ../rules/people { Person, Suitor }
 import ../rules/plan { generations }
 import ../rules/plates { Side }
 import ../rules/words
 import ../state/carrying
 import ../state/game
 import ../state/planning
+import ../state/press
 
 pub view Suitors() {
   <div class="suitors">
@@ -27,8 +29,15 @@ pub view Suitors() {
   </div>
 }
 
+// A cousin is in pencil until there's a forebear in ink to take after.
+fn shown(suitor: Suitor) -> Person? {
+  if not suitor.is_cousin() { return game.court.person(suitor) }
+  press.shown(Place { generation: try game.arranged.marriage_of(suitor), role: :spouse })
+}
+
 view Card(suitor: Suitor) {
-  live person = game.court.person(suitor)
+  live plates = shown(suitor).map(it => words.describe(it))
+    else "a forebear's plate on the {suitor.side.name}, blank on the {suitor.side.other().name}"
   live marriage = game.arranged.marriage_of(suitor)
 
   // The second click of a double click would only move the suitor on to the next marriage.
@@ -36,7 +45,7 @@ view Card(suitor: Suitor) {
     class="suitor"
     class.married={@marriage is not none}
     aria-label={suitor.title()}
-    aria-description="{words.describe(@person)}{@marriage.map(it => ", in marriage {it}") else ""}"
+    aria-description="{@plates}{@marriage.map(it => ", in marriage {it}") else ""}"
     on.pointerdown={carrying.begin(suitor, event)}
     on.click={if event.click_count <= 1 { planning.choose(suitor) }}
   >
@@ -58,17 +67,24 @@ pub view Carried() {
 
 // Suitors dress for the marriage that's on offer.
 view Miniature(suitor: Suitor) {
-  live person = game.court.person(suitor)
+  live person = shown(suitor)
   live era =
     costumes.era(game.arranged.marriage_of(suitor) else (planning.current else generations))
 
-  <Portrait
-    person={@person}
-    costume={costumes.married(@era, suitor.side)}
-    facing={suitor.side.other()}
-    seed={Int(suitor)}
-  />
+  if @person is some(person) {
+    <Portrait
+      person={person}
+      costume={costumes.married(@era, suitor.side)}
+      facing={suitor.side.other()}
+      seed={Int(suitor)}
+    />
+  } else {
+    <Sketch/>
+  }
   <span class="dowry">
-    for side in Side.all { <Plate ink={@person.plates.at(side)}/> }
+    for side in Side.all {
+      is_cousins_blank = suitor.is_cousin() and side != suitor.side
+      <Plate ink={if is_cousins_blank { some(:blank) } else { @person?.plates.at(side) }}/>
+    }
   </span>
 }

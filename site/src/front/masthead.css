@@ -33,6 +33,7 @@ h1::after {
   line-height: 1.25;
 }
 
+.cousin-rules { margin: -1rem 0 1.6rem; border-top: 0; border-bottom: 4px double }
 li { display: flex; align-items: center; gap: 0.6rem; margin: 0 }
 
 .emblem {

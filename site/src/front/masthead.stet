@@ -52,6 +52,32 @@ view Rules() {
   </ul>
 }
 
+pub view CousinRules() {
+  <ul class="rules cousin-rules" aria-label="About cousins">
+    <li>
+      <span class="emblem"><Icon name={icons.ship}/></span>
+      <span>
+        "A child who's passed over goes abroad. "
+        <b>"From IV on, a cousin can marry back in."</b>
+      </span>
+    </li>
+    <li>
+      <span class="emblem"><Icon name={icons.route}/></span>
+      <span>
+        <b>"Choose the cousin's forebear:"</b>
+        " a child passed over at least two generations above."
+      </span>
+    </li>
+    <li>
+      <span class="emblem"><Plate ink={none}/><Plate ink={:blank}/></span>
+      <span>
+        <b>"Lord Cousin has the forebear's left plate,"</b>
+        " and Lady Cousin the right. Their other is blank."
+      </span>
+    </li>
+  </ul>
+}
+
 view Spine(book: Book) {
   // An honor is saved as the lever is pulled, and mustn't give away the ending.
   live is_in_suspense = press.is_running and book == game.book

@@ -3,7 +3,8 @@ import json { Json }
 import ./dynasty { Place, heir_birth, person_at }
 import ./people { Court, Person }
 import ./plan { Generation, Marriage, Plan, marriages }
-import ./plates { Birth }
+import ./plates { Birth, Ink }
+import ./tracing { Slot }
 
 pub type Sheet {
   pub readonly plan: Plan,
@@ -116,8 +117,29 @@ proof fn same_couples_have_same_children(court: Court, a: Plan, b: Plan, last: G
   }
 }
 
-// A spouse can be seen at once, but a child only once printed.
+// A child can be seen only once printed, and a cousin once the forebear is. Any other spouse can
+// be seen at once.
 pub fn shown_at(court: Court, plan: Plan, printed: Generation, place: Place) -> Person? {
-  if place.role != :spouse and place.generation > printed { return none }
-  person_at(court, plan, place)
+  claim result is none or result == person_at(court, plan, place)
+  claim if place.role == :spouse
+      and place.generation < 12
+      and plan.matches[place.generation - 1].forebear is some(forebear)
+      and printed <= plan.reach() {
+    (result is none) == (forebear > printed)
+  }
+
+  awaited = match place.role {
+    :born(_) => place.generation
+    :spouse => plan.forebear(try Marriage.of(place.generation)) else 1
+  }
+
+  if awaited > printed { none } else { person_at(court, plan, place) }
+}
+
+// The blank that a cousin brings in can be seen while the rest of the cousin is in pencil.
+pub fn ink_shown_at(court: Court, plan: Plan, printed: Generation, slot: Slot) -> Ink? {
+  claim if result is some(ink) and tracing.ink_at(court, plan, slot) is some(held) { ink == held }
+
+  if shown_at(court, plan, printed, slot.place) is some(person) { return person.plates.at(slot.side) }
+  tracing.heirloom(plan, Slot { ..slot, side: slot.side.other() }).map(_ => Ink.blank)
 }

@@ -1,7 +1,7 @@
 // The changes that a player makes to the plan.
 import ../chronicles/library { Book }
 import ../rules/people { Suitor }
-import ../rules/plan { Marriage, Plan }
+import ../rules/plan { Generation, Marriage, Plan }
 import ../rules/plates { Birth }
 import ../rules/solver { advise }
 import ../rules/words
@@ -33,6 +33,14 @@ pub fn choose(suitor: Suitor) {
 }
 
 pub fn marry(marriage: Marriage, suitor: Suitor) {
+  if game.arranged.too_early(marriage, suitor) is some(cousin) {
+    press.halt()
+    topic.remark(
+      "{cousin.title()} can't marry before generation IV. A cousin needs a forebear who was passed over at least two generations above."
+    )
+    return
+  }
+
   change(plan => plan.marry(marriage, suitor))
   @picked = game.arranged.next_vacancy(marriage)
 }
@@ -45,6 +53,10 @@ pub fn dismiss(marriage: Marriage) {
 
 pub fn choose_successor(marriage: Marriage, birth: Birth) {
   change(plan => plan.choose_successor(marriage, birth))
+}
+
+pub fn choose_forebear(marriage: Marriage, forebear: Generation) {
+  change(plan => plan.choose_forebear(marriage, forebear))
 }
 
 pub fn take_hint() {

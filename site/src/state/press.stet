@@ -3,8 +3,10 @@
 import ../rules/dynasty { Place }
 import ../rules/people { Person }
 import ../rules/plan { Generation, generations }
+import ../rules/plates { Ink }
 import ../rules/proclamations { Proclamation, proclaim }
-import ../rules/sheet { shown_at }
+import ../rules/sheet { ink_shown_at, shown_at }
+import ../rules/tracing { Slot }
 import ./game
 import ./scrolling
 import ./sound
@@ -35,6 +37,8 @@ pub fn is_inking(generation: Generation) -> Bool {
 }
 
 pub fn shown(place: Place) -> Person? { shown_at(game.court, game.arranged, @inked, place) }
+
+pub fn shown_ink(slot: Slot) -> Ink? { ink_shown_at(game.court, game.arranged, @inked, slot) }
 
 pub fn news_of(generation: Generation) -> Proclamation? {
   if generation > @inked { return none }

@@ -8,7 +8,7 @@ import ../state/topic
 
 // A plate on the sheet, which is pressed to trace it.
 pub view Holder(slot: Slot, ink: Ink?) {
-  live is_empty = slot.place.role == :spouse and ink is none
+  live is_empty = slot.place.role == :spouse and game.arranged.spouse(slot.place.generation) is none
   live label = if @is_empty {
     "Empty place in generation {slot.place.generation}, {slot.side.name} plate"
   } else {

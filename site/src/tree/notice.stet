@@ -1,17 +1,19 @@
 // The margin of a generation: its date, and what history wants of it.
 import ../art/costumes
 import ../art/portrait { NoseSign }
-import ../rules/plan { Generation }
+import ../rules/plan { Generation, Marriage }
 import ../rules/proclamations { Proclamation }
 import ../rules/words
 import ../state/game
 import ../state/press
+import ./descent { Descent }
 
 pub view Notice(generation: Generation) {
   live crisis = game.chronicle.puzzle.crisis_in(generation)
 
   <div class="notice">
     <h2>"{words.numeral(generation)} " <small>"{costumes.year(generation)}"</small></h2>
+    if Marriage.of(generation) is some(marriage) { <Descent marriage={marriage}/> }
     if @crisis is some(crisis) {
       <div class="crisis">
         <p class="need">

@@ -22,7 +22,7 @@ pub view Pipework(marriage: Marriage) {
 }
 
 view Length(pipe: Pipe, path: Str) {
-  live ink = press.shown(pipe.from.place)?.plates.at(pipe.from.side)
+  live ink = press.shown_ink(pipe.from)
   live is_printed = pipe.to.place.generation <= press.piped
   live is_traced = topic.traced.has(pipe.from) and topic.traced.has(pipe.to)
 

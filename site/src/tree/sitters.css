@@ -19,23 +19,13 @@
 .picture { display: block }
 .spare .picture { opacity: 0.8 }
 button.frame:hover .picture { opacity: 1 }
-button.frame:hover .sketch { background: var(--white) }
-
-.sketch {
-  display: block;
-  width: 100%;
-  height: 100%;
-  border: 1.5px dashed var(--pencil);
-  fill: none;
-  stroke: var(--pencil);
-  stroke-width: 1.3;
-}
-
-.guides { stroke-dasharray: 1 6; stroke-linecap: round; stroke-width: 2 }
-.heir .sketch { border: 4px double var(--faded) }
+button.frame:hover :global(.sketch) { background: var(--white) }
+.frame.heir :global(.sketch) { border: 4px double var(--faded) }
 
 .vacancy {
   display: grid;
+  height: 100%;
+  border: 1.5px dashed var(--pencil);
   place-content: center;
   justify-items: center;
   gap: 0.3em;
@@ -77,6 +67,7 @@ button.frame:hover .sketch { background: var(--white) }
   color: var(--faded);
 }
 
+.seat .tag { left: 44% }
 .spare .tag { top: auto; bottom: 8% }
 .heir .tag, .spare:hover .tag { background: var(--ink); border-color: var(--ink); color: var(--white) }
 

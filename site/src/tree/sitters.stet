@@ -1,7 +1,7 @@
 // The three places in a generation: two children, and the heir's spouse.
 import icons { Icon }
 import ../art/costumes { Costume }
-import ../art/portrait { Portrait }
+import ../art/portrait { Portrait, Sketch }
 import ../rules/dynasty { Place, heir_birth }
 import ../rules/people { Person }
 import ../rules/plan { Generation, Marriage, Plan, generations }
@@ -30,12 +30,13 @@ pub view Sitters(generation: Generation) {
 
 view Sitter(place: Place) {
   live person = press.shown(place)
+  live inks = Side.all.map(side => press.shown_ink(Slot { place, side }))
   live across = 100.0 * F64(layout.center(game.arranged, place)) / F64(sheet_width)
   live role = if place.role is :born(birth) { birth.name } else { "spouse" }
 
   <div
     class="sitter role-{@role}"
-    class.pencil={@person is none}
+    class.pencil={@inks.all(ink => ink is none)}
     style.left="{@across.round_to(2)}%"
   >
     match place.role {
@@ -50,7 +51,7 @@ view Sitter(place: Place) {
     }
     <div class="plates">
       for side in Side.all {
-        <Holder slot={Slot { place, side }} ink={@person?.plates.at(side)}/>
+        <Holder slot={Slot { place, side }} ink={@inks[Int(side)]}/>
       }
     </div>
   </div>
@@ -98,6 +99,9 @@ view Seat(place: Place, person: Person?) {
   >
     if @spouse is some(spouse) {
       <Picture key={spouse} place={place} person={person}/>
+      if game.arranged.forebear(@marriage) is some(forebear) {
+        <span class="tag">"from {words.numeral(forebear)}"</span>
+      }
       <span class="plaque">{spouse.title()}</span>
     } else {
       <span class="sketch vacancy">
@@ -128,11 +132,7 @@ view Picture(place: Place, person: Person?) {
       />
     </span>
   } else {
-    <svg class="sketch" viewBox="0 0 130 160" aria-hidden="true">
-      <path class="guides" d="M33 2 V158 M97 2 V158"/>
-      <ellipse cx="65" cy="72" rx="24" ry="34"/>
-      <path d="M22 156 Q24 124 54 118 V103 M108 156 Q106 124 76 118 V103"/>
-    </svg>
+    <Sketch/>
   }
 }
 
