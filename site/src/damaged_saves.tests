@@ -59,6 +59,11 @@ test "any kind of damage to a sheet costs just that sheet, and is told of when i
     (Book.coronation, `"huff"`, `"huff`),
     (Book.lean_years, `]}`, ""),
     (Book.whole_truth, `]}`, `]}}}}`),
+    (Book.coronation, `"rue"`, `"lady_cousin","forebear":2`),
+    (Book.exile, `"crumb"`, `"huff"`),
+    (Book.exile, `"quince"`, `"quince","forebear":2`),
+    (Book.exile, `,"forebear":2`, ""),
+    (Book.exile, `"forebear":2`, `"forebear":1`),
   )
   shelf = full_shelf()
   sheet = json.encode(shelf.folio(book.name).sheet)
@@ -102,4 +107,18 @@ test "the chronicler moves on from a garbled save, even if the browser can't rep
   tab.set_storage_full(true)
   tab.click("Younger is heir 2")
   expect speech(tab).starts_with("Hear ye! The Founder")
+}
+
+test "a forebear who's too near costs The Exile its sheet, and nobody a star" {
+  set_time_limit(120s)
+  tab = playing.open_printed(:coronation, sample_plans.coronation_winner())
+  tab.click("The Exile")
+  playing.marry_off_the_exile(tab)
+  playing.choose_forebear(tab, "Lady Cousin", "the elder of IV")
+  print_at_once(tab)
+  tab.store(:local, "shelf", saved_text(tab).replace(`"forebear":4`, `"forebear":7`))
+  tab.reload()
+  expect spouses(tab).is_empty() and speech(tab).contains("sheet couldn't be read")
+  turn_to(tab, :coronation)
+  expect noses(tab) == "NssNNssNsNsN" and tab.texts(css(".seal")) == ["★", "★"]
 }

@@ -1,5 +1,6 @@
 // Reads a saved shelf, in such a way that damage to one chronicle costs the others nothing.
 import json { Json }
+import ./people { Court }
 import ./sheet { Sheet }
 import ./shelf { Folio, Honor, Shelf }
 
@@ -16,6 +17,17 @@ pub fn read_shelf(text: Str, names: [Text]) -> Shelf? {
   var shelf = Shelf { last_opened: member<Text>(text, "last_opened") else "" }
   for name, part in parts { shelf.folios[name] = read_folio(part) }
   shelf
+}
+
+// A sheet that reads well is still damaged if it has a spouse whom its chronicle doesn't offer.
+pub fn refuse_strangers(edit shelf: Shelf, name: Str, court: Court) {
+  claim shelf.folio(name).sheet.plan.is_drawn_from(court)
+  claim shelf.folio(name).best == (old shelf).folio(name).best
+  claim if (old shelf).folio(name).sheet.plan.is_drawn_from(court) { identical(shelf, old shelf) }
+  claim every other, folio in (old shelf).folios { other == name or shelf.folios.get(other) == folio }
+
+  Folio { sheet, best, .. } = shelf.folio(name)
+  if not sheet.plan.is_drawn_from(court) { shelf.folios[name] = Folio { best, is_sheet_lost: true } }
 }
 
 fn read_folio(part: Str) -> Folio {

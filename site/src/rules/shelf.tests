@@ -19,6 +19,8 @@ test "a sheet that no game could have made is refused, without a panic" {
     (`,{"successor":"elder"}]`, `]`),
     (`]`, `,{}]`),
     (`"rue"`, `"nobody"`),
+    (`"rue"`, `"lady_cousin"`),
+    (`"rue"`, `"lady_cousin","forebear":2`),
     (`"printed":3`, `"printed":0`),
     (`"hints":1`, `"hints":-1`),
   )

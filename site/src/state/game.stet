@@ -29,7 +29,11 @@ pub live is_sheet_lost = @saved.value.folio(@book.name).is_sheet_lost
 // A tab that has work of its own carries on with that, whatever is saved.
 pub live is_save_lost = @saved.is_unreadable and @saved.value == Shelf {}
 
-fn read_save(text: Str) -> Shelf? { salvage.read_shelf(text, Book.all.map(it => Text(it.name))) }
+fn read_save(text: Str) -> Shelf? {
+  var shelf = try salvage.read_shelf(text, Book.all.map(it => Text(it.name)))
+  for it in Book.all { salvage.refuse_strangers(edit shelf, it.name, it.chronicle().puzzle.court) }
+  shelf
+}
 
 pub fn best_honor(of: Book) -> Honor { @saved.value.folio(of.name).best }
 
