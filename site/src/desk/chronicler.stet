@@ -5,6 +5,7 @@ import ../art/shapes { Shapes, disc, shape }
 import ../rules/faces { Airs, Face, Looks }
 import ../rules/history { Crisis }
 import ../rules/plan { Generation }
+import ../rules/solver { could_other_child_win }
 import ../rules/words { numeral }
 import ../state/game
 import ../state/planning
@@ -51,7 +52,7 @@ fn speech() -> Text {
     return "History is displeased with generation {numeral(crisis.generation)}. {remedy(crisis)}"
   }
 
-  if blue_lost_in() is some(generation) and game.chronicle.puzzle.is_nose_wanted_after(generation) {
+  if not game.court.has_cousins and blue_lost_in(press.inked) is some(generation) and game.chronicle.puzzle.is_nose_wanted_after(generation) {
     return "History still needs that blue! Try the other child in generation {numeral(generation)}."
   }
 
@@ -59,7 +60,7 @@ fn speech() -> Text {
 }
 
 fn next_step() -> Text {
-  is_blue_gone = blue_lost_in() is not none
+  is_blue_gone = blue_lost_in(press.inked) is not none
   marriage = planning.current else {
     if is_blue_gone { return "All are wed! Choose each heir, and pull the lever." }
     return "All are wed! Follow the blue down the pipes, choose each heir, and pull the lever."
@@ -95,20 +96,25 @@ fn cry() -> Text {
 }
 
 fn remedy(crisis: Crisis) -> Text {
-  if game.chronicle.puzzle.would_other_child_do(game.arranged, crisis) {
+  puzzle = game.chronicle.puzzle
+  if puzzle.would_other_child_do(game.arranged, crisis)
+      or (puzzle.court.has_cousins and could_other_child_win(puzzle, game.arranged, crisis.generation - 1)) {
     return "Try the other child in generation {numeral(crisis.generation)}."
   }
 
-  if blue_lost_in() is some(generation) and generation <= crisis.generation {
+  if blue_lost_in(crisis.generation) is some(generation) {
     return "The blue left the line in generation {numeral(generation)}."
   }
 
   "Change a marriage above it, and pull again."
 }
 
-fn blue_lost_in() -> Generation? {
-  for generation in 2..=press.inked {
-    if press.news_of(generation)?.turn == some(:loses_blue) { return generation }
+// When the blue last left the line, or none if the heir of `last` holds it.
+fn blue_lost_in(last: Generation) -> Generation? {
+  for generation in reverse 2..=last {
+    turn = (try press.news_of(generation)).turn
+    if turn == :loses_blue { return generation }
+    if turn != :no_blue { return none }
   }
 
   none

@@ -1,12 +1,12 @@
 // What the chronicler says as each generation is printed.
-import ./dynasty { Place, heir_birth, heirs }
+import ./dynasty { Place, heir_birth, heirs, person_at }
 import ./history { Crisis, Puzzle, Verdict }
 import ./people { Person }
 import ./plan { Generation, Plan }
 import ./plates { Birth }
 import ./words
 
-// How an heir compares with the one before.
+// How an heir compares with the one before. The blue is lost when the other child has it.
 pub type Turn = continues | vanishes | hides | returns | loses_blue | no_blue
 
 pub data Proclamation { turn: Turn, verdict: Verdict?, text: Text }
@@ -14,19 +14,28 @@ pub data Proclamation { turn: Turn, verdict: Verdict?, text: Text }
 // It's none for the founder, and for a generation that the line doesn't reach.
 pub fn proclaim(puzzle: Puzzle, plan: Plan, generation: Generation) -> Proclamation? {
   line = heirs(puzzle.court, plan)
-  turn = turn_between(try line.get(generation - 2), try line.get(generation - 1))
+  (parent, heir) = (try line.get(generation - 2), try line.get(generation - 1))
+  seat = Place { generation: generation - 1, role: :spouse }
+  spouse = try person_at(puzzle.court, plan, seat)
+  turn = turn_between(parent, spouse, heir)
   birth = heir_birth(plan, generation)
-  news = gossip(turn, plan, generation, birth)
-  crisis = puzzle.crisis_in(generation) else return Proclamation { turn, verdict: none, text: news }
-  verdict = try puzzle.verdict(plan, crisis)
-  text = outcome(crisis, verdict, birth)
-  Proclamation { turn, verdict, text: if turn == :loses_blue { "{text} {news}" } else { text } }
+
+  var cries = List<Text>(), verdict: Verdict? = none
+  if spouse.plates.has(:blue) { cries.push("The blue comes home with {words.name(plan, seat)}!") }
+  if puzzle.crisis_in(generation) is some(crisis) {
+    verdict = puzzle.verdict(plan, crisis)
+    cries.push(outcome(crisis, try verdict, birth))
+  }
+
+  if verdict is none or turn == :loses_blue { cries.push(gossip(turn, puzzle, plan, generation)) }
+  Proclamation { turn, verdict, text: cries.join(" ") }
 }
 
-fn turn_between(parent: Person, heir: Person) -> Turn {
-  claim (result == :loses_blue) == (parent.plates.has(:blue) and not heir.plates.has(:blue))
+fn turn_between(parent: Person, spouse: Person, heir: Person) -> Turn {
+  claim (result == :loses_blue)
+    == ((parent.plates.has(:blue) or spouse.plates.has(:blue)) and not heir.plates.has(:blue))
 
-  if not parent.plates.has(:blue) { return :no_blue }
+  if not parent.plates.has(:blue) and not spouse.plates.has(:blue) { return :no_blue }
   if not heir.plates.has(:blue) { return :loses_blue }
   match (parent.has_nose(), heir.has_nose()) {
     (true, true) => :continues
@@ -72,7 +81,8 @@ const feats: List<Text> = [
   "is photographed in installments",
 ]
 
-fn gossip(turn: Turn, plan: Plan, generation: Generation, birth: Birth) -> Text {
+fn gossip(turn: Turn, puzzle: Puzzle, plan: Plan, generation: Generation) -> Text {
+  birth = heir_birth(plan, generation)
   heir = words.given_name(generation, birth)
   spare = words.name(plan, Place { generation, role: :born(birth.other()) })
   match turn {
@@ -80,6 +90,7 @@ fn gossip(turn: Turn, plan: Plan, generation: Generation, birth: Birth) -> Text 
     :returns => "The Nose returns! {heir} {feats[generation - 2]}."
     :vanishes => "The Nose vanishes. {heir} {pastimes[generation - 2]}."
     :hides => "The blue bides its time. {heir} {pastimes[generation - 2]}."
+    :loses_blue if puzzle.court.has_cousins => "The blue goes abroad with {spare}."
     :loses_blue => "The only blue goes abroad with {spare}, never to return."
     :no_blue => "No blue, and no Nose. {heir} {pastimes[generation - 2]}."
   }

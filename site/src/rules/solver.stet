@@ -3,7 +3,7 @@ import ./dynasty { Family, heir_of, wed }
 import ./history { Puzzle, judge }
 import ./people { Suitor }
 import ./plan {
-  Generation, Marriage, Match, Plan, allowed_forebears, is_descent_sound, is_forebear_allowed,
+  Generation, Marriage, Match, Plan, allowed_forebears, generations, is_descent_sound, is_forebear_allowed,
 }
 import ./plates { Birth, Plates }
 
@@ -103,6 +103,23 @@ pub fn advise(puzzle: Puzzle, plan: Plan) -> Advice? {
     successor: solution.successor(marriage),
     forebear: solution.forebear(marriage),
   }
+}
+
+// Whether some win has the plan's marriages down to this one, but with this one's other child.
+pub fn could_other_child_win(puzzle: Puzzle, plan: Plan, marriage: Marriage) -> Bool {
+  claim if result {
+    any winner: Plan {
+      puzzle.is_fulfilled_by(winner)
+        and agree_above(marriage, plan, winner)
+        and winner.matches[marriage - 1]
+          == Match { ..plan.matches[marriage - 1], successor: plan.successor(marriage).other() }
+    }
+  }
+
+  var switched = copy plan
+  switched.choose_successor(marriage, plan.successor(marriage).other())
+  winner = find_win(puzzle, switched, may_overrule: true) else return false
+  (switched.first_difference(winner) else generations) > marriage
 }
 
 // Unless it may overrule the wishes, a search only fills their empty marriages.
