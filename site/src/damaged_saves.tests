@@ -78,7 +78,7 @@ test "any kind of damage to a sheet costs just that sheet, and is told of when i
   tab.click("Hint")
   tab.reload()
   expect spouses(tab).size == 1 and not speech(tab).contains("be read")
-  expect tab.texts(css(".seal")) == ["✓", "★", "✓", "★", "✓", "★"]
+  expect tab.texts(css(".seal")) == ["✓", "★", "✓", "★", "✓", "★", "✓", "★"]
   for other in Book.all.filter(it => it != book and it != :pink_season) {
     expect saved_shelf(tab).folio(other.name) == shelf.folio(other.name)
   }

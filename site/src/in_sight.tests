@@ -56,3 +56,18 @@ test "all that's on the desk shows at once, in a window of any usual shape" {
     }
   }
 }
+
+test "all eight chronicles are in sight on a phone, and big enough for a finger" {
+  set_time_limit(120s)
+  tab = open_tab("/")
+  for width in [320, 390] {
+    tab.resize(width, 740)
+    spines = tab.bounding_boxes(css("[role=tab]"))
+    expect spines.size == 8 and not tab.overflows_horizontally(css("html"))
+    for spine in spines {
+      expect spine.x >= 0 and spine.x + spine.width <= F64(width)
+      expect spine.y + spine.height <= tab.bounding_box(css("#desk")).y
+      expect spine.width >= 44 and spine.height >= 44
+    }
+  }
+}

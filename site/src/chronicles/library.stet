@@ -4,12 +4,22 @@ import ../rules/plan { Plan }
 import ../rules/solver { solve }
 import ./coronation
 import ./exile
+import ./hand_me_downs
 import ./lean_years
 import ./pink_season
 import ./revolution
+import ./round_trip
 import ./whole_truth
 
-pub type Book = coronation | lean_years | pink_season | revolution | whole_truth | exile
+pub type Book =
+  | coronation
+  | lean_years
+  | pink_season
+  | revolution
+  | whole_truth
+  | exile
+  | hand_me_downs
+  | round_trip
 
 pub fn Book.chronicle(self) -> read Chronicle {
   match self {
@@ -19,6 +29,8 @@ pub fn Book.chronicle(self) -> read Chronicle {
     :revolution => revolution.tale
     :whole_truth => whole_truth.tale
     :exile => exile.tale
+    :hand_me_downs => hand_me_downs.tale
+    :round_trip => round_trip.tale
   }
 }
 

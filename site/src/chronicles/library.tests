@@ -1,7 +1,7 @@
 import random
-import ../rules/dynasty { child_of, families_of, heirs }
+import ../rules/dynasty { Family, child_of, families_of, heirs }
 import ../rules/history { Puzzle, judge }
-import ../rules/people { Person, Suitor, descendant }
+import ../rules/people { Person, Suitor, descendant, founder }
 import ../rules/plan { Plan }
 import ../rules/plates { Birth, Ink, Plates }
 import ../rules/sample_plans { drawn_from }
@@ -66,27 +66,46 @@ fn can_win(
 
   if known.get(position) is some(answer) { return answer }
   var is_found = false
-  for suitor in single {
+  for (suitor, family) in next_families(puzzle, heir, spares, wed) {
+    is_found = is_found
+      or can_win(puzzle, family.heir, spares + [family.spare], wed | (1 << Int(suitor)), edit known)
+  }
+
+  known[position] = is_found
+  is_found
+}
+
+// Each way to arrange the next marriage that brings no disaster.
+fn next_families(
+  puzzle: Puzzle,
+  heir: Person,
+  spares: [Person],
+  wed: Int,
+) -> List<(Suitor, Family)> {
+  var found = List<(Suitor, Family)>()
+  marriage = spares.size + 1
+  if marriage == 12 { return found }
+  for suitor in puzzle.court.suitors().filter(it => (wed & (1 << Int(it))) == 0) {
     spouses: List<Person> = if suitor.is_cousin() {
-      spares[..max(generation - 3, 0)].map(it => descendant(it, suitor))
+      spares[..max(marriage - 3, 0)].map(it => descendant(it, suitor))
     } else {
       [puzzle.court.person(suitor)]
     }
 
     for spouse in spouses {
       for birth in Birth.all {
-        if is_found { break }
         child = child_of(heir, spouse, suitor.side, birth)
         spare = child_of(heir, spouse, suitor.side, birth.other())
-        is_found = puzzle.crises.all(
-          it => it.generation != generation + 1 or judge(it.need, child, birth) == :triumph
-        ) and can_win(puzzle, child, spares + [spare], wed | (1 << Int(suitor)), edit known)
+        if puzzle.crises.all(
+          it => it.generation != marriage + 1 or judge(it.need, child, birth) == :triumph
+        ) {
+          found.push((suitor, Family { spouse, heir: child, spare }))
+        }
       }
     }
   }
 
-  known[position] = is_found
-  is_found
+  found
 }
 
 fn first_hopeless(puzzle: Puzzle, plan: Plan, edit known: Map<Position, Bool>) -> Int? {
@@ -151,4 +170,50 @@ test "the prefaces tell the truth about what's in short supply" {
   expect supply(:lean_years, :pink) == 4
   expect Book.lean_years.chronicle().puzzle.crises.size - bans(:lean_years) == 4
   expect supply(:revolution, :blank) < bans(:revolution)
+}
+
+test "The Exile is the one in the ticket" {
+  expect supply(:exile, :pink) == 20 and supply(:exile, :blank) == 0
+  expect Book.exile.chronicle().puzzle.crises.map(it => (it.generation, it.need)) == [
+    (3, :nose), (5, :no_nose), (6, :no_nose), (7, :no_nose), (8, :no_nose), (9, :nose_on(:younger)),
+    (12, :nose),
+  ]
+}
+
+test "just the last three chronicles have cousins" {
+  for book in Book.all {
+    expect book.chronicle().puzzle.court.has_cousins == (Int(book) >= 5)
+  }
+}
+
+test "The Hand-Me-Downs wants five Noses of four pinks, with the Founder's" {
+  expect supply(:hand_me_downs, :pink) + 1 == 4
+  expect Book.hand_me_downs.chronicle().puzzle.crises.size - bans(:hand_me_downs) == 5
+}
+
+// Walks through every winning plan, and counts them by how often the blue comes home.
+type Census { puzzle: Puzzle, wins: [Int; 3] = [0; 3], known: Map<Position, Bool> = Map() }
+
+// It gives up past this many, since the gentler chronicles have millions.
+const census_limit = 12_000
+
+fn Census.walk(edit self, heir: Person, spares: [Person], wed: Int, homecomings: Int) {
+  if @wins.sum() > census_limit or not can_win(@puzzle, heir, spares, wed, edit @known) { return }
+  if spares.size == 11 { @wins[homecomings] += 1 }
+  for (suitor, family) in next_families(@puzzle, heir, spares, wed) {
+    blues = homecomings + family.spouse.plates.count(:blue)
+    @walk(family.heir, spares + [family.spare], wed | (1 << Int(suitor)), blues)
+  }
+}
+
+fn wins_of(book: Book) -> [Int; 3] {
+  var census = Census { puzzle: book.chronicle().puzzle }
+  census.walk(founder, [], 0, 0)
+  census.wins
+}
+
+test "the last chronicle has the fewest wins, and each brings the blue home twice" {
+  set_time_limit(300s)
+  expect wins_of(:round_trip) == [0, 0, 10_824]
+  for book in Book.all[..7] { expect wins_of(book).sum() > census_limit }
 }

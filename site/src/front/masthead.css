@@ -45,24 +45,39 @@ li { display: flex; align-items: center; gap: 0.6rem; margin: 0 }
   font-size: 1.44rem;
 }
 
-.chronicles { position: relative; z-index: 1; gap: 4px; margin: 0; border: 0; box-shadow: none }
+/* They stand in two rows, so that all eight are in sight at any width. */
+.chronicles {
+  position: relative;
+  z-index: 1;
+  display: grid;
+  grid-template-columns: repeat(4, minmax(0, 1fr));
+  gap: 0 4px;
+  margin: 0;
+  overflow: visible;
+  border: 0;
+  box-shadow: none;
+}
 
 .chronicles :global([role="tab"]) {
-  flex: 1 0 auto;
+  position: relative;
   justify-content: center;
   margin: 0;
-  padding: 0.3rem 0.7rem;
+  min-height: 0;
+  padding: 0.2rem 0.3rem;
   border: 2px solid var(--ink);
   border-bottom: 0;
   border-radius: 8px 8px 0 0;
   background: var(--desk);
   color: var(--ink);
   box-shadow: none;
+  line-height: 1.2;
+  white-space: normal;
 }
 
 .chronicles :global([role="tab"][aria-selected="true"]) { background: var(--ink); color: var(--white) }
 
 .seal {
+  flex: none;
   width: 1.2rem;
   border-radius: 50%;
   background: var(--deep-green);
@@ -72,3 +87,9 @@ li { display: flex; align-items: center; gap: 0.6rem; margin: 0 }
 }
 
 .seal.flawless { background: var(--gold); color: var(--ink) }
+
+@container (width < 44rem) {
+  .chronicles { column-gap: 2px }
+  .chronicles :global([role="tab"]) { min-height: 2.75rem; padding-inline: 0; font-size: 0.8rem }
+  .seal { position: absolute; top: -0.3rem; right: -0.2rem }
+}
