@@ -64,7 +64,9 @@ pub fn open_exile() -> BrowserTab {
 
 // Plan X of the ticket, except that each cousin has the nearest forebear.
 pub fn marry_off_the_exile(tab: BrowserTab) {
-  choose(tab, ["Lady Lark", "Lady Mallow", "Lord Bunting", "Lady Nettle", "Lord Crumb", "Lord Dimsey"])
+  choose(tab, [
+    "Lady Lark", "Lady Mallow", "Lord Bunting", "Lady Nettle", "Lord Crumb", "Lord Dimsey",
+  ])
   choose(tab, ["Lord Fopp", "Lady Cousin", "Lady Pippin", "Lord Cousin", "Lady Quince"])
   for generation in [4, 9, 10, 12] { tab.click("Younger is heir {generation}") }
 }

@@ -52,7 +52,9 @@ fn speech() -> Text {
     return "History is displeased with generation {numeral(crisis.generation)}. {remedy(crisis)}"
   }
 
-  if not game.court.has_cousins and blue_lost_in(press.inked) is some(generation) and game.chronicle.puzzle.is_nose_wanted_after(generation) {
+  if not game.court.has_cousins
+      and blue_lost_in(press.inked) is some(generation)
+      and game.chronicle.puzzle.is_nose_wanted_after(generation) {
     return "History still needs that blue! Try the other child in generation {numeral(generation)}."
   }
 
@@ -81,8 +83,7 @@ fn next_step() -> Text {
 fn answer(asked: Topic) -> Text {
   match asked {
     :remark(text) => text
-    :plate(slot) =>
-      words.provenance(game.arranged, slot, press.shown_ink(slot))
+    :plate(slot) => words.provenance(game.arranged, slot, press.shown_ink(slot))
   }
 }
 
@@ -98,7 +99,8 @@ fn cry() -> Text {
 fn remedy(crisis: Crisis) -> Text {
   puzzle = game.chronicle.puzzle
   if puzzle.would_other_child_do(game.arranged, crisis)
-      or (puzzle.court.has_cousins and could_other_child_win(puzzle, game.arranged, crisis.generation - 1)) {
+      or (puzzle.court.has_cousins
+        and could_other_child_win(puzzle, game.arranged, crisis.generation - 1)) {
     return "Try the other child in generation {numeral(crisis.generation)}."
   }
 

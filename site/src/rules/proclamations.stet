@@ -21,7 +21,10 @@ pub fn proclaim(puzzle: Puzzle, plan: Plan, generation: Generation) -> Proclamat
   birth = heir_birth(plan, generation)
 
   var cries = List<Text>(), verdict: Verdict? = none
-  if spouse.plates.has(:blue) { cries.push("The blue comes home with {words.name(plan, seat)}!") }
+  if spouse.plates.has(:blue) {
+    cries.push("The blue comes home with {words.name(plan, seat)}!")
+  }
+
   if puzzle.crisis_in(generation) is some(crisis) {
     verdict = puzzle.verdict(plan, crisis)
     cries.push(outcome(crisis, try verdict, birth))

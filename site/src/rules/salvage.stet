@@ -24,10 +24,14 @@ pub fn refuse_strangers(edit shelf: Shelf, name: Str, court: Court) {
   claim shelf.folio(name).sheet.plan.is_drawn_from(court)
   claim shelf.folio(name).best == (old shelf).folio(name).best
   claim if (old shelf).folio(name).sheet.plan.is_drawn_from(court) { identical(shelf, old shelf) }
-  claim every other, folio in (old shelf).folios { other == name or shelf.folios.get(other) == folio }
+  claim every other, folio in (old shelf).folios {
+    other == name or shelf.folios.get(other) == folio
+  }
 
   Folio { sheet, best, .. } = shelf.folio(name)
-  if not sheet.plan.is_drawn_from(court) { shelf.folios[name] = Folio { best, is_sheet_lost: true } }
+  if not sheet.plan.is_drawn_from(court) {
+    shelf.folios[name] = Folio { best, is_sheet_lost: true }
+  }
 }
 
 fn read_folio(part: Str) -> Folio {

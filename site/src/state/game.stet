@@ -31,7 +31,10 @@ pub live is_save_lost = @saved.is_unreadable and @saved.value == Shelf {}
 
 fn read_save(text: Str) -> Shelf? {
   var shelf = try salvage.read_shelf(text, Book.all.map(it => Text(it.name)))
-  for it in Book.all { salvage.refuse_strangers(edit shelf, it.name, it.chronicle().puzzle.court) }
+  for it in Book.all {
+    salvage.refuse_strangers(edit shelf, it.name, it.chronicle().puzzle.court)
+  }
+
   shelf
 }
 

@@ -11,7 +11,8 @@ import ../state/planning
 import ../state/press
 
 pub view Descent(marriage: Marriage) {
-  if game.arranged.spouse(marriage) is some(cousin) and game.arranged.forebear(marriage) is some(chosen) {
+  if game.arranged.spouse(marriage) is some(cousin)
+      and game.arranged.forebear(marriage) is some(chosen) {
     <div class="descent">
       <b>"{cousin.title()}'s forebear"</b>
       <menus.Select aria-label="{cousin.title()}'s forebear">

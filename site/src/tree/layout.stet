@@ -1,11 +1,11 @@
-// Where people stand on the sheet, and how the pipes run between them.
+// Where people stand on the sheet, and how the pipes and roads run between them.
 //
 // The couple always has the middle of its row, so the tree never drifts sideways. The child who
 // is passed over steps out to the left if elder, and to the right if younger.
 import ../rules/dynasty { Place, heir_birth }
-import ../rules/plan { Marriage, Plan }
+import ../rules/plan { Generation, Marriage, Plan, marriages }
 import ../rules/plates { Birth, Side }
-import ../rules/tracing { Slot, source }
+import ../rules/tracing { Slot, heirloom, source }
 
 pub const sheet_width = 760
 pub const pipes_height = 80
@@ -69,4 +69,50 @@ pub fn Pipe.path(self, plan: Plan) -> Text {
   turn = (end - start).clamp(-bend, bend)
   "M{start} 0 V{y - bend} Q{start} {y} {start + turn} {y} "
     + "H{end - turn} Q{end} {y} {end} {y + bend} V{pipes_height}"
+}
+
+// Where there are cousins, the sheet has a verge at each side, and a clear strip below each row of
+// plates. These match tree.css and sitters.css.
+pub const verge = 24
+const plate_middle = 196
+const plate_foot = 212
+const plate_half_width = 20
+
+// How far from a cousin's plate the road turns up toward it, which is clear of every portrait.
+const driveway = 58
+
+// It carries a plate from a forebear to a cousin.
+pub data Road { from: Slot, key to: Slot }
+
+pub fn roads(plan: Plan) -> List<Road> {
+  var found = List<Road>()
+  for marriage in 1..=marriages {
+    to = Slot { place: Place { generation: marriage, role: :spouse }, side: plan.spouse_side(marriage) }
+    if heirloom(plan, to) is some(from) { found.push(Road { from, to }) }
+  }
+
+  found
+}
+
+// The corners of the road's stretch in one row, or none of them if it doesn't pass there. It keeps
+// to the verge on the cousin's own side, and crosses the sheet in that cousin's lane of the strip.
+pub fn Road.corners(self, plan: Plan, generation: Generation, row_height: Int) -> List<(Int, Int)> {
+  outward = toward(@to.side)
+  edge = middle + (middle + verge / 2) * outward
+  lane = plate_foot + (if @to.side == :left { 16 } else { 36 })
+  (start, end) = (plate_x(plan, @from), plate_x(plan, @to))
+  if generation == @from.place.generation {
+    return [(start, plate_foot), (start, lane), (edge, lane), (edge, row_height)]
+  }
+
+  if generation == @to.place.generation {
+    (gate, door) = (end + driveway * outward, end + plate_half_width * outward)
+    return [(edge, 0), (edge, lane), (gate, lane), (gate, plate_middle), (door, plate_middle)]
+  }
+
+  if @from.place.generation < generation < @to.place.generation {
+    return [(edge, 0), (edge, row_height)]
+  }
+
+  []
 }

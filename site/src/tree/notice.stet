@@ -31,7 +31,11 @@ pub view Notice(generation: Generation) {
 }
 
 view News(news: Proclamation, is_fresh: Bool) {
-  <p class="news" class.fresh={is_fresh} class.alarming={news.turn == :loses_blue and not game.court.has_cousins}>
+  <p
+    class="news"
+    class.fresh={is_fresh}
+    class.alarming={news.turn == :loses_blue and not game.court.has_cousins}
+  >
     match news.verdict {
       none => {}
       some(:triumph) => <strong class="stamp">"Triumph! "</strong>

@@ -1,5 +1,5 @@
 svg { display: block; width: 100%; overflow: visible }
-.drops { grid-area: drops; position: relative; min-height: calc(6 * var(--unit)) }
+.drops { grid-area: strip / strip / drops; position: relative; min-height: calc(6 * var(--unit)) }
 .drops svg { position: absolute; height: calc(100% + 1px) }
 .bends { grid-area: bends }
 
