@@ -32,7 +32,17 @@ fn point(is_shared: Bool) -> Int {
 
 // They share at most one feature in each half of the face.
 pub spec fn are_unalike(a: Face, b: Face) -> Bool {
-  likeness(a, Face { ..a, looks: b.looks }) <= 4 and likeness(a, Face { ..a, airs: b.airs }) <= 4
+  looks_differ(a.looks, b.looks) and airs_differ(a.airs, b.airs)
+}
+
+pub spec fn looks_differ(a: Looks, b: Looks) -> Bool {
+  opaque
+  point(a.hair_color == b.hair_color) + point(a.eye == b.eye) + point(a.chin == b.chin) <= 1
+}
+
+pub spec fn airs_differ(a: Airs, b: Airs) -> Bool {
+  opaque
+  point(a.hair == b.hair) + point(a.skin == b.skin) + point(a.mouth == b.mouth) <= 1
 }
 
 pub fn inherit(father: Face, mother: Face, birth: Birth) -> Face {

@@ -118,5 +118,5 @@ pub proof fn other_child_is_good_advice(
       and (heirs(puzzle.court, switched)[crisis.generation - 1].plates.has(:blue)
         or not puzzle.is_nose_wanted_after(crisis.generation)))
 
-  dynasty.heir_comes_from_above(puzzle.court, plan, switched, crisis.generation - 1)
+  dynasty.families_come_from_above(puzzle.court, plan, switched, crisis.generation - 1)
 }

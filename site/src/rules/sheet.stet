@@ -111,9 +111,12 @@ proof fn same_couples_have_same_children(court: Court, a: Plan, b: Plan, last: G
   claim has_same_children(court, a, b, last)
 
   if last > 1 {
-    same_couples_have_same_children(court, a, b, last - 1)
-    dynasty.portrait_is_of_the_heir(court, a, last - 1)
-    dynasty.portrait_is_of_the_heir(court, b, last - 1)
+    prove every i in 0..last - 2 { a.matches[i] == b.matches[i] } by {
+      prove is_same_couple(a, b, i + 1) and is_same_couple(a, b, i + 2)
+    }
+
+    prove is_same_couple(a, b, last - 1)
+    dynasty.families_come_from_above(court, a, b, last - 1)
   }
 }
 
@@ -140,6 +143,9 @@ pub fn shown_at(court: Court, plan: Plan, printed: Generation, place: Place) -> 
 pub fn ink_shown_at(court: Court, plan: Plan, printed: Generation, slot: Slot) -> Ink? {
   claim if result is some(ink) and tracing.ink_at(court, plan, slot) is some(held) { ink == held }
 
-  if shown_at(court, plan, printed, slot.place) is some(person) { return person.plates.at(slot.side) }
+  if shown_at(court, plan, printed, slot.place) is some(person) {
+    return person.plates.at(slot.side)
+  }
+
   tracing.heirloom(plan, Slot { ..slot, side: slot.side.other() }).map(_ => Ink.blank)
 }

@@ -3,7 +3,8 @@ import ./dynasty { Family, heir_of, wed }
 import ./history { Puzzle, judge }
 import ./people { Suitor }
 import ./plan {
-  Generation, Marriage, Match, Plan, allowed_forebears, generations, is_descent_sound, is_forebear_allowed,
+  Generation, Marriage, Match, Plan, allowed_forebears, generations, is_descent_sound,
+  is_forebear_allowed,
 }
 import ./plates { Birth, Plates }
 
@@ -15,12 +16,16 @@ pub data Advice {
 } where is_descent_sound(marriage, spouse, forebear)
 
 pub fn Advice.apply(self, edit plan: Plan) {
-  require plan.too_early(@marriage, @spouse) is none
-  claim is_followed(self, plan)
-  claim if not is_married_above(self, old plan) { agree_above(@marriage, plan, old plan) }
+  spec is_refused = (old plan).too_early(@marriage, @spouse) is not none
+  claim if is_refused { identical(plan, old plan) } else { is_followed(self, plan) }
+
+  // A hint never takes a suitor from above, so it's never refused.
+  claim if not is_married_above(self, old plan) {
+    not is_refused and agree_above(@marriage, plan, old plan)
+  }
 
   // It alters no other heir, and no other marriage but the one that its spouse comes from.
-  claim every i, was in (old plan).matches {
+  claim is_refused or every i, was in (old plan).matches {
     now = plan.matches[i]
     i == @marriage - 1
       or if was.spouse == @spouse {
@@ -30,6 +35,7 @@ pub fn Advice.apply(self, edit plan: Plan) {
       }
   }
 
+  if plan.too_early(@marriage, @spouse) is not none { return }
   plan.marry(@marriage, @spouse)
   plan.choose_successor(@marriage, @successor)
   if @forebear is some(forebear) { plan.choose_forebear(@marriage, forebear) }

@@ -58,6 +58,7 @@ pub fn trail(plan: Plan, slot: Slot) -> List<Slot> {
 
   var hands: List<Slot> = [slot]
   while source(plan, hands[hands.size - 1]) is some(earlier) {
+    invariant hands.size + hands[hands.size - 1].place.generation <= slot.place.generation + 1
     decreases hands[hands.size - 1].place.generation
 
     if is_undecided(plan, hands[hands.size - 1].place) { break }
@@ -75,6 +76,13 @@ proof fn source_held_the_plate(court: Court, plan: Plan, slot: Slot) {
   claim if ink_at(court, plan, slot) is some(ink) and source(plan, slot) is some(earlier) {
     ink_at(court, plan, earlier) == ink
   }
+}
+
+// No plate is copied, since each goes on to one place at most. So none comes home twice from one
+// forebear, and a cousin never takes one that's still in the line.
+pub proof fn no_plate_is_copied(plan: Plan, a: Slot, b: Slot) {
+  require a != b and source(plan, a) is not none
+  claim source(plan, a) != source(plan, b)
 }
 
 // The wiring and the inks are worked out separately, and agree: everyone on a plate's trail held

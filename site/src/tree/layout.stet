@@ -87,7 +87,11 @@ pub data Road { from: Slot, key to: Slot }
 pub fn roads(plan: Plan) -> List<Road> {
   var found = List<Road>()
   for marriage in 1..=marriages {
-    to = Slot { place: Place { generation: marriage, role: :spouse }, side: plan.spouse_side(marriage) }
+    to = Slot {
+      place: Place { generation: marriage, role: :spouse },
+      side: plan.spouse_side(marriage),
+    }
+
     if heirloom(plan, to) is some(from) { found.push(Road { from, to }) }
   }
 

@@ -27,7 +27,10 @@ view Stretch(road: Road, corners: [(Int, Int)]) {
   live is_traced = topic.traced.has(road.from) and topic.traced.has(road.to)
   live points = corners.map(((x, y)) => "{x},{y}").join(" ")
 
-  <g class="road road-{road.to.side.name} ink-{@ink?.name else "unknown"}" class.traced={@is_traced}>
+  <g
+    class="road road-{road.to.side.name} ink-{@ink?.name else "unknown"}"
+    class.traced={@is_traced}
+  >
     if @is_traced { <polyline class="halo" points={@points}/> }
     <polyline class="curb" points={@points}/>
     <polyline class="paving" points={@points}/>

@@ -10,7 +10,12 @@ pub view Tree() {
 }
 
 view Row(generation: Generation) {
-  <section class="generation" class.with-roads={game.court.has_cousins} id="generation-{generation}" aria-label="Generation {generation}">
+  <section
+    class="generation"
+    class.with-roads={game.court.has_cousins}
+    id="generation-{generation}"
+    aria-label="Generation {generation}"
+  >
     <Notice generation={generation}/>
     <Sitters generation={generation}/>
     if Marriage.of(generation) is some(marriage) { <Pipework marriage={marriage}/> }
