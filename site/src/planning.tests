@@ -71,3 +71,16 @@ test "the timeline and the notices show where the Nose is wanted, and where it's
   expect tab.texts(css(".stop:has(.strike)")) == ["III", "IV", "VIII", "IX"]
   expect tab.texts(css(".need:has(.nose)")) == ["Nose on the younger", "Nose on the elder"]
 }
+
+test "the timeline has one sign for the elder, one for the younger and one for either" {
+  set_time_limit(120s)
+  tab = open_tab("/")
+  tab.click("The Whole Truth")
+  expect tab.texts(css(".stop:has(.initial.elder)")) == ["VI", "XII"]
+  expect tab.texts(css(".stop:has(.initial.younger)")) == ["III", "IX"]
+  expect tab.texts(css(".stop:has(.nose):has(.figure)")) == ["IV", "X"]
+
+  // Even the busiest timeline has room for them on a phone.
+  tab.resize(360, 740)
+  expect tab.bounding_boxes(css(".stop .initial")).count(it => it.height >= 14) == 4
+}

@@ -42,3 +42,9 @@
 
 .sign { display: inline-block; width: 2.5em; flex: none; vertical-align: middle }
 .strike { fill: none; stroke: var(--ink); stroke-width: 8; stroke-linecap: round }
+
+.initial { stroke: var(--ink); stroke-width: 5 }
+.initial path { fill: none; stroke-width: 14 }
+.elder { fill: var(--ink) }
+.elder path { stroke: var(--white) }
+.younger { fill: var(--gold) }

@@ -1,5 +1,6 @@
 // A sitter in a gilt frame, in front of the inks of their two plates.
 import ../rules/faces { Face }
+import ../rules/history { Need }
 import ../rules/people { Person, founder }
 import ../rules/plates { Side }
 import ./costumes { Costume }
@@ -82,14 +83,33 @@ view Nose() {
   </g>
 }
 
-// The founder's head as a small sign, with a ban in place of the Nose where that isn't wanted.
-pub view NoseSign(is_wanted: Bool) {
+// The founder's head as a small sign, with a ban in place of the Nose where that isn't wanted. If
+// only one child will do, that child's initial wears the Nose, from that child's side of the sheet.
+pub view NoseSign(need: Need) {
   <svg class="sign" viewBox="16 32 170 102" aria-hidden="true">
-    <Figure face={founder.face} costume={Costume { clothes: [] }} is_snub={not is_wanted}/>
-    if is_wanted {
-      <Nose/>
-    } else {
-      <path class="strike" d="M124 104 L164 64 A28 28 0 0 0 124 104 A28 28 0 0 0 164 64"/>
+    match need {
+      :nose => {
+        <Figure face={founder.face} costume={Costume { clothes: [] }} is_snub={false}/>
+        <Nose/>
+      }
+      :no_nose => {
+        <Figure face={founder.face} costume={Costume { clothes: [] }} is_snub={true}/>
+        <path class="strike" d="M124 104 L164 64 A28 28 0 0 0 124 104 A28 28 0 0 0 164 64"/>
+      }
+      :nose_on(:elder) => {
+        <Nose/>
+        <g class="initial elder">
+          <rect x="19" y="35" width="86" height="96"/>
+          <path d="M82 55 H45 V111 H82 M45 83 H76"/>
+        </g>
+      }
+      :nose_on(:younger) => {
+        <g transform="translate(202 0) scale(-1 1)"><Nose/></g>
+        <g class="initial younger">
+          <circle cx="135" cy="83" r="48"/>
+          <path d="M113 55 L135 85 L157 55 M135 85 V116"/>
+        </g>
+      }
     }
   </svg>
 }

@@ -24,7 +24,7 @@ view Stop(generation: Generation) {
     on.click={scrolling.show_generation(generation)}
   >
     {words.numeral(generation)}
-    if @crisis is some(crisis) { <NoseSign is_wanted={crisis.need != :no_nose}/> }
+    if @crisis is some(crisis) { <NoseSign need={crisis.need}/> }
     if @verdict is some(verdict) {
       <span class="verdict" class.failed={verdict != :triumph}>
         if verdict == :triumph { "✓" } else { "✗" }

@@ -36,7 +36,7 @@ view Rules() {
       </span>
     </li>
     <li>
-      <span class="emblem"><NoseSign is_wanted={true}/></span>
+      <span class="emblem"><NoseSign need={:nose}/></span>
       <span>
         <b>"Blue and pink print the Nose."</b>
         " The Founder has the only blue. Press any plate to trace it."

@@ -17,7 +17,7 @@ pub view Notice(generation: Generation) {
     if @crisis is some(crisis) {
       <div class="crisis">
         <p class="need">
-          <NoseSign is_wanted={crisis.need != :no_nose}/>{words.demand(crisis.need)}
+          <NoseSign need={crisis.need}/>{words.demand(crisis.need)}
         </p>
         <h3>{crisis.title}</h3>
         <p class="story">{crisis.story}</p>
