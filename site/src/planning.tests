@@ -84,3 +84,13 @@ test "the timeline has one sign for the elder, one for the younger and one for e
   tab.resize(360, 740)
   expect tab.bounding_boxes(css(".stop .initial")).count(it => it.height >= 14) == 4
 }
+
+test "each of The Coronation's crises has its picture" {
+  tab = open_tab("/")
+  for (generation, subject) in [(4, "flames"), (7, "poster"), (12, "crown")] {
+    expect tab.name_of(css("#generation-{generation} .crisis .vignette")).contains(subject)
+  }
+
+  tab.click("The Lean Years")
+  expect tab.count(css(".vignette")) == 0
+}

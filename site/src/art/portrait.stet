@@ -74,7 +74,7 @@ pub view Figure(face: Face, costume: Costume, is_snub: Bool) {
 }
 
 // Its purple is in no palette. It's what the pink makes where it's printed over the blue.
-view Nose() {
+pub view Nose() {
   <g class="nose">
     <path class="nose-blue" d={nose_outline}/>
     <path class="nose-pink" d={nose_outline}/>

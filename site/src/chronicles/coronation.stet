@@ -15,6 +15,7 @@ pub const tale = Chronicle(
       story: "A bun is smoldering in the palace cellar. Somebody must smell it.",
       triumph: "Smoke, smelled through nine floors and a head cold! The palace is saved, and so is most of the bun.",
       disaster: "The little snub nose slept beautifully. The palace is now a meadow.",
+      picture: :fire,
     },
     Crisis {
       generation: 7,
@@ -23,6 +24,7 @@ pub const tale = Chronicle(
       story: "The Nose is on every poster in the land. It runs to a second sheet.",
       triumph: "The constables hold up the poster, look at the heir, and apologize for the trouble.",
       disaster: "Arrested while hiding round a corner, by a constable who was not yet at the corner.",
+      picture: :posters,
     },
     Crisis {
       generation: 12,
@@ -31,6 +33,7 @@ pub const tale = Chronicle(
       story: "The crown is two sizes too large. Something has to stop it.",
       triumph: "The crown descends, slips, and is caught magnificently. Long live the Nose!",
       disaster: "The crown meets no resistance, and is worn for the whole reign as a collar.",
+      picture: :crowning,
     },
   ],
 )

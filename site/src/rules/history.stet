@@ -7,6 +7,8 @@ import ./plates { Birth }
 pub type Need = nose | no_nose | nose_on(Birth)
 pub type Verdict = triumph | disaster | wrong_child
 
+pub type Scene = fire | posters | crowning
+
 // `story` sets the scene, and the chronicler proclaims either `triumph` or `disaster`.
 pub data Crisis {
   key generation: Generation,
@@ -15,6 +17,7 @@ pub data Crisis {
   story: Text = "",
   triumph: Text = "",
   disaster: Text = "",
+  picture: Scene? = none,
 }
 
 pub data Puzzle { court: Court, crises: List<Crisis> }

@@ -69,7 +69,8 @@ h3 { margin: 0.4rem 0 0.15rem; font-size: 1.15rem; line-height: 1.1 }
   .crisis { background: rgb(255 250 238 / 0.92) }
   .need { float: right; border: 0 }
   h3 { font-size: 1rem }
-  .story { clear: both }
+  h3 + .story { clear: both }
+  .crisis:has(:global(.vignette)) { display: flow-root }
   .stamp { float: right; margin: -0.8rem 0 0 0.4rem; font-size: 0.8rem }
 
   h2 { position: absolute; top: -1.15rem; gap: 0.25rem; border: 0; font-size: 0.9rem }

@@ -1,6 +1,7 @@
 // The margin of a generation: its date, and what history wants of it.
 import ../art/costumes
 import ../art/portrait { NoseSign }
+import ../art/scenes { Vignette }
 import ../rules/plan { Generation, Marriage }
 import ../rules/proclamations { Proclamation }
 import ../rules/words
@@ -20,6 +21,7 @@ pub view Notice(generation: Generation) {
           <NoseSign need={crisis.need}/>{words.demand(crisis.need)}
         </p>
         <h3>{crisis.title}</h3>
+        if crisis.picture is some(scene) { <Vignette scene={scene}/> }
         <p class="story">{crisis.story}</p>
       </div>
     }
