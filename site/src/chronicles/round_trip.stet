@@ -1,5 +1,8 @@
 import ../rules/chronicle { Chronicle }
 import ../rules/history { Crisis }
+import ../rules/dynasty { families_of }
+import ../rules/plan { Plan }
+import ../rules/people { Suitor }
 
 pub const tale = Chronicle(
   title: "There and Back Twice",
@@ -98,3 +101,12 @@ pub const tale = Chronicle(
     },
   ],
 )
+
+// The ending is true of every win: both cousins marry, and each of them holds the blue.
+pub proof fn is_won_only_by_two_homecomings(plan: Plan, cousin: Suitor) {
+  require tale.puzzle.is_fulfilled_by(plan) and cousin.is_cousin()
+  claim any i in 0..11 {
+    plan.matches[i].spouse == cousin
+      and families_of(tale.puzzle.court, plan)[i].spouse.plates.has(:blue)
+  }
+}
