@@ -165,3 +165,22 @@ test "cousins replace Huff and Rue, and are explained, just where they're offere
     == "Bunting Crumb Dimsey Fopp Gannet Cousin Lark Mallow Nettle Pippin Quince Cousin"
   expect tab.has_text(css(".cousin-rules"), "Lord Cousin has the forebear's left plate")
 }
+
+test "a cousin is drawn with the forebear's features" {
+  tab = open_printed(:exile, exile_winner())
+  for (cousin, forebear, parts) in [
+    (lady, "#generation-4 .spare", [".hair", ".mouth"]),
+    (lord, "#generation-8 .spare", [".eye", ".chin"]),
+  ] {
+    for part in parts {
+      path =
+        tab.attribute(css("{forebear} {part} > :first-child"), "d") else panic("it isn't drawn")
+      expect tab.attribute(css("{cousin} {part} > :first-child"), "d") == path
+    }
+  }
+}
+
+test "pressing things at random breaks nothing where there are cousins" {
+  set_time_limit(120s)
+  open_printed(:exile, exile_winner()).run_random_steps(80)
+}

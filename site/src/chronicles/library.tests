@@ -5,7 +5,7 @@ import ../rules/people { Person, Suitor, descendant, founder }
 import ../rules/plan { Plan }
 import ../rules/plates { Birth, Ink, Plates }
 import ../rules/sample_plans { drawn_from }
-import ../rules/solver { advise }
+import ../rules/solver { advise, could_other_child_win }
 
 fn advised_plan(book: Book) -> Plan {
   var plan = Plan()
@@ -136,6 +136,45 @@ test "in each chronicle, a hint is about the first hopeless marriage, however ea
       advice.apply(edit plan)
     }
   }
+}
+
+test "the other child could still win just when a plain search finds a way" {
+  set_time_limit(120s)
+  puzzle = each(Book.all[5..]).chronicle().puzzle
+  var known = Map<Position, Bool>(), rng = random.new(2), ranks: [u8; 12] = [0; 12]
+  var answers = Set<Bool>()
+  for _ in 0..20 {
+    for edit rank in ranks { rank = u8(rng.below(256)) }
+    var plan = drawn_from(puzzle.court, ranks, [Birth.all[rng.below(2)]; 11])
+    while advise(puzzle, plan) is some(advice) {
+      var switched = copy plan
+      switched.choose_successor(advice.marriage, plan.successor(advice.marriage).other())
+      is_hopeful = (first_hopeless(puzzle, switched, edit known) else 12) > advice.marriage
+      expect could_other_child_win(puzzle, plan, advice.marriage) == is_hopeful
+      answers.add(is_hopeful)
+      advice.apply(edit plan)
+    }
+  }
+
+  expect answers.size == 2
+}
+
+test "hints fill the gaps in a winning plan, and leave its other spouses and forebears alone" (
+  book: Book,
+  ranks: [u8; 12],
+  is_gap: [Bool; 11],
+) {
+  set_time_limit(120s)
+  puzzle = book.chronicle().puzzle
+  var winner = drawn_from(puzzle.court, ranks, [Birth.elder; 11])
+  while advise(puzzle, winner) is some(advice) { advice.apply(edit winner) }
+  var plan = copy winner
+  for i in 0..11 {
+    if is_gap[i] { plan.dismiss(i + 1) }
+  }
+
+  while advise(puzzle, plan) is some(advice) { advice.apply(edit plan) }
+  for i in 0..11 { expect is_gap[i] or plan.matches[i] == winner.matches[i] }
 }
 
 test "no generation has two crises, since the sheet has room for only one" {
