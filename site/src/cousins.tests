@@ -142,6 +142,16 @@ test "a forebear is chosen by the keyboard, from just those that are allowed" {
   expect forebears(tab)[0] == "the younger of V" and tab.is_focused("Lady Cousin's forebear")
 }
 
+test "each forebear on offer has the plate that would come home, for a screen reader too" {
+  set_time_limit(120s)
+  tab = open_printed(:exile, exile_winner())
+  choose(tab, ["Send away Lord Crumb", "Lady Cousin's forebear"])
+  expect [1, 2, 3, 4, 5].map(n => playing.ink_of(tab, "[role=option]:nth-child({n}) .plate"))
+    == ["pink", "pink", "blue", "pink", "unknown"]
+  expect tab.attribute(role(:option, "the elder of IV"), "aria-description") == "gives a blue plate"
+  expect tab.attribute(role(:option, "the younger of VI"), "aria-description") is none
+}
+
 test "a forebear is chosen by a finger, on a phone" {
   set_time_limit(120s)
   tab = open_blank_tab()

@@ -4,6 +4,7 @@ import ../art/plate { Plate }
 import ../rules/dynasty { passed_over }
 import ../rules/people { Suitor }
 import ../rules/plan { Generation, Marriage, allowed_forebears }
+import ../rules/plates { Ink }
 import ../rules/tracing { Slot }
 import ../rules/words
 import ../state/game
@@ -20,6 +21,7 @@ pub view Descent(marriage: Marriage) {
         for generation in allowed_forebears(marriage).reversed() {
           <menus.Option
             selected={generation == chosen}
+            aria-description={heirloom(cousin, generation).map(it => "gives a {it.name} plate")}
             on.click={planning.choose_forebear(marriage, generation)}
           >
             <Forebear cousin={cousin} generation={generation}/>
@@ -30,12 +32,14 @@ pub view Descent(marriage: Marriage) {
   }
 }
 
-// Each comes with the plate that this cousin would bring home.
-view Forebear(cousin: Suitor, generation: Generation) {
-  live slot = Slot { place: passed_over(game.arranged, generation), side: cousin.side }
+// The plate that this cousin would bring home, or none if it's still in pencil.
+fn heirloom(cousin: Suitor, generation: Generation) -> Ink? {
+  press.shown_ink(Slot { place: passed_over(game.arranged, generation), side: cousin.side })
+}
 
+view Forebear(cousin: Suitor, generation: Generation) {
   <span class="forebear">
-    <Plate ink={press.shown_ink(@slot)}/>
+    <Plate ink={heirloom(cousin, generation)}/>
     {words.forebear(game.arranged, generation)}
   </span>
 }
