@@ -163,10 +163,7 @@ pub proof fn families_come_from_above(court: Court, a: Plan, b: Plan, generation
   require every i in 0..generation - 1 { a.matches[i] == b.matches[i] }
   claim every i in 0..generation - 1 { families_of(court, a)[i] == families_of(court, b)[i] }
 
-  if generation > 1 {
-    families_come_from_above(court, a, b, generation - 1)
-    prove families_of(court, a)[generation - 2] == families_of(court, b)[generation - 2]
-  }
+  if generation > 1 { families_come_from_above(court, a, b, generation - 1) }
 }
 
 spec fn is_single_in(plan: Plan, generation: Generation, suitor: Suitor) -> Bool {

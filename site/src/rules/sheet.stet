@@ -111,10 +111,6 @@ proof fn same_couples_have_same_children(court: Court, a: Plan, b: Plan, last: G
   claim has_same_children(court, a, b, last)
 
   if last > 1 {
-    prove every i in 0..last - 2 { a.matches[i] == b.matches[i] } by {
-      prove is_same_couple(a, b, i + 1) and is_same_couple(a, b, i + 2)
-    }
-
     prove is_same_couple(a, b, last - 1)
     dynasty.families_come_from_above(court, a, b, last - 1)
   }
