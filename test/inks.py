@@ -44,8 +44,8 @@ class Drawing:
         return [self.picture.pixel(x + dx, y + dy) for dx in near for dy in near]
 
     def shade(self, spot):
-        """The median sees past the grain."""
-        return [statistics.median(channel) for channel in zip(*self.pixels(spot, 1.5))]
+        """The median sees past the grain, since a speck is up to three pixels wide."""
+        return [statistics.median(channel) for channel in zip(*self.pixels(spot, 2.5))]
 
     def color(self, spot):
         shade = self.shade(spot)
