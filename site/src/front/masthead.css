@@ -90,6 +90,6 @@ li { display: flex; align-items: center; gap: 0.6rem; margin: 0 }
 
 @container (width < 44rem) {
   .chronicles { column-gap: 2px }
-  .chronicles :global([role="tab"]) { min-height: 2.75rem; padding-inline: 0; font-size: 0.8rem }
+  .chronicles :global([role="tab"]) { min-height: 2.75rem; padding: 0 3px; font-size: 0.8rem }
   .seal { position: absolute; top: -0.3rem; right: -0.2rem }
 }
