@@ -1,5 +1,8 @@
 import test_tabs { css, open_tab, wait }
+import ./chronicles/whole_truth
 import ./playing { arrange_the_coronation, choose, noses, print_at_once, speech, spouses }
+import ./rules/plan { Plan }
+import ./rules/solver { solve }
 
 with test_tabs
 
@@ -13,6 +16,13 @@ test "a win ends in a gallery of the heirs, and leads on to the next chronicle" 
   expect tab.texts(css(".gallery li:has(.nose)")) == ["I", "IV", "V", "VIII", "X", "XII"]
   tab.click("Next: The Lean Years")
   expect spouses(tab).is_empty() and tab.is_visible("The Truffle Famine")
+}
+
+test "The Whole Truth's ending leads on to The Exile" {
+  winner = solve(whole_truth.tale.puzzle, Plan()) else panic("it can be won")
+  tab = playing.open_printed(:whole_truth, winner)
+  expect tab.has_text(css(".ending"), "but History has been asking after the family abroad.")
+  expect tab.is_visible("Next: The Exile")
 }
 
 test "the score counts pulls and hints, but not a reprint or a hint on a won sheet" {

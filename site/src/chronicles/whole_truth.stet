@@ -4,7 +4,7 @@ import ../rules/history { Crisis }
 pub const tale = Chronicle(
   title: "The Whole Truth",
   preface: "History has stopped leaving gaps. Every heir has orders, and every suitor but one has a place.",
-  ending: "Eleven crises, and the right face for every one. History has nothing further to ask, and the chronicler is going to lie down.",
+  ending: "Eleven crises, and the right face for every one. The chronicler would like to lie down, but History has been asking after the family abroad.",
   lords: [:left, :right, :left, :left, :right, :both],
   ladies: [:right, :right, :left, :neither, :right, :left],
   crises: [
