@@ -33,7 +33,7 @@ body { background: var(--paper); color: var(--ink); line-height: 1.3 }
 .ink-blank { --plate: var(--white) }
 
 /* A portrait, a plate or a lever that's pressed has none of a button's own looks. */
-:where(.frame, .holder, .dismiss, .suitor, .lever, .stop, .tool) {
+:where(.frame, .holder, .dismiss, .shift, .suitor, .lever, .stop, .tool) {
   all: unset;
   box-sizing: border-box;
   -webkit-user-select: none;

@@ -7,8 +7,8 @@ test "in a narrow window, Tab doesn't take the focus behind the desk" {
   set_time_limit(120s)
   tab = open_tab("/")
   tab.resize(800, 1000)
-  tab.press_in("Marriage 2", "tab")
-  tab.press("tab")
+  tab.focus("Marriage 2")
+  for _ in 0..3 { tab.press("tab") }
   wait(1s)
   expect tab.is_focused("Trace Jules the Elder's left plate")
   expect not tab.bounding_box(css(":focus")).overlaps(tab.bounding_box(css("#desk")))

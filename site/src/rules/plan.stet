@@ -197,6 +197,19 @@ pub fn Plan.choose_forebear(edit self, marriage: Marriage, forebear: Generation)
   @matches[marriage - 1].forebear = forebear
 }
 
+// Moves this marriage and those below it down a generation, and strikes out the last.
+pub fn Plan.make_room(edit self, marriage: Marriage) {
+  var matches = copy @matches
+  for former in marriage..marriages {
+    // A forebear is born one generation below the marriage that it moves with.
+    forebear = @forebear(former).map(had => if had > marriage { had + 1 } else { had })
+    matches[former] = Match { ..@matches[former - 1], forebear }
+  }
+
+  matches[marriage - 1] = Match {}
+  @matches = matches
+}
+
 spec fn differ_only_in(marriage: Marriage, a: Plan, b: Plan) -> Bool {
   every i in 0..marriages { i == marriage - 1 or a.matches[i] == b.matches[i] }
 }

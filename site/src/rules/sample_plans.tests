@@ -46,6 +46,17 @@ pub fn coronation_winner() -> Plan {
   following_the_blue(plan)
 }
 
+// Plan L of the ticket, whose Nose comes to The Coronation's fire a generation late.
+pub fn late_nose() -> Plan {
+  spouses: List<Suitor> = [
+    :nettle, :quince, :crumb, :lark, :mallow, :dimsey, :bunting, :pippin, :rue, :fopp, :gannet,
+  ]
+  var plan = Plan()
+  for i, spouse in spouses { plan.marry(i + 1, spouse) }
+  for generation in [5, 8, 9, 12] { plan.choose_successor(generation - 1, :younger) }
+  plan
+}
+
 // Plan X of the ticket, which wins The Exile.
 pub fn exile_winner() -> Plan {
   spouses: List<Suitor> = [

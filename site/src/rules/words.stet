@@ -1,8 +1,8 @@
 // What generations and people are called.
 import ./dynasty { Place, heir_birth }
 import ./history { Need }
-import ./people { Person }
-import ./plan { Generation, Plan }
+import ./people { Person, Suitor }
+import ./plan { Generation, Marriage, Plan, marriages }
 import ./plates { Birth, Ink }
 import ./solver { Advice }
 import ./tracing { Slot, heirloom, is_brought_in, trail }
@@ -114,4 +114,30 @@ fn amendment(advice: Advice, plan: Plan) -> Text {
   }
 
   changes.join(" ")
+}
+
+pub fn making_room(marriage: Marriage, before: Plan, after: Plan) -> Text {
+  if after == before { return nothing_to_move(marriage) }
+  "{movement(marriage, marriages - 1, "down")}{farewell(before.spouse(marriages))}"
+}
+
+fn nothing_to_move(marriage: Marriage) -> Text {
+  "Nothing changes, since the sheet is blank from marriage {numeral(marriage)} down."
+}
+
+// `first` and `last` are the marriages that move, as they were numbered before.
+fn movement(first: Generation, last: Marriage, direction: Str) -> Text {
+  if first > last {
+    return "Marriage XI is struck out, and there's none below it to move."
+  }
+
+  if first == last {
+    return "Marriage {numeral(first)} moves {direction} a generation."
+  }
+
+  "Marriages {numeral(first)} to {numeral(last)} move {direction} a generation."
+}
+
+fn farewell(spouse: Suitor?) -> Text {
+  spouse.map(it => " {it.title()} is back on the desk.") else ""
 }

@@ -1,4 +1,4 @@
-import ./sample_plans { exile_winner, shuffled_plan }
+import ./sample_plans { exile_winner, late_nose, shuffled_plan }
 
 test "a hint that calls off a later marriage says which" {
   var plan = Plan()
@@ -39,4 +39,22 @@ test "a hint says which forebear it chooses, and names nothing that it leaves al
   expect explain(Advice { ..advice, marriage: 6, forebear: 4 }, plan)
     == "Lady Cousin marries into generation VI with the elder of IV as forebear, "
       + "and their younger child carries on. Lord Dimsey moves to generation VIII."
+}
+
+fn said_on_making_room(before: Plan, marriage: Marriage) -> Text {
+  var after = copy before
+  after.make_room(marriage)
+  making_room(marriage, before, after)
+}
+
+test "making room is told by what moved, and by who went back to the desk" {
+  var plan = late_nose()
+  expect said_on_making_room(plan, 10)
+    == "Marriage X moves down a generation. Lord Gannet is back on the desk."
+  expect said_on_making_room(plan, 11)
+    == "Marriage XI is struck out, and there's none below it to move. Lord Gannet is back on the desk."
+  plan.dismiss(11)
+  expect said_on_making_room(plan, 1) == "Marriages I to X move down a generation."
+  expect said_on_making_room(Plan(), 3)
+    == "Nothing changes, since the sheet is blank from marriage III down."
 }

@@ -59,6 +59,14 @@ pub fn choose_forebear(marriage: Marriage, forebear: Generation) {
   change(plan => plan.choose_forebear(marriage, forebear))
 }
 
+pub fn make_room(marriage: Marriage) {
+  before = copy game.arranged
+  put_everything_down()
+  change(plan => plan.make_room(marriage))
+  @picked = marriage
+  topic.remark(words.making_room(marriage, before, game.arranged))
+}
+
 pub fn take_hint() {
   put_everything_down()
   advice = advise(game.chronicle.puzzle, game.arranged) else {

@@ -8,13 +8,17 @@ import ../rules/words
 import ../state/game
 import ../state/press
 import ./descent { Descent }
+import ./shifts { Shifts }
 
 pub view Notice(generation: Generation) {
   live crisis = game.chronicle.puzzle.crisis_in(generation)
 
   <div class="notice">
     <h2>"{words.numeral(generation)} " <small>"{costumes.year(generation)}"</small></h2>
-    if Marriage.of(generation) is some(marriage) { <Descent marriage={marriage}/> }
+    if Marriage.of(generation) is some(marriage) {
+      <Shifts marriage={marriage}/>
+      <Descent marriage={marriage}/>
+    }
     if @crisis is some(crisis) {
       <div class="crisis">
         <p class="need">

@@ -1,0 +1,17 @@
+// The controls that slide a run of marriages up or down the sheet.
+import icons { Icon }
+import ../rules/plan { Marriage }
+import ../state/planning
+
+// The second click of a double click would strike out another marriage.
+pub view Shifts(marriage: Marriage) {
+  <div class="shifts">
+    <button
+      class="shift"
+      aria-label="Make room in generation {marriage}"
+      on.click={if event.click_count <= 1 { planning.make_room(marriage) }}
+    >
+      <Icon name={icons.arrow_down_from_line}/>"Make room"
+    </button>
+  </div>
+}
