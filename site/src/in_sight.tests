@@ -8,14 +8,14 @@ test "in a narrow window, Tab doesn't take the focus behind the desk" {
   tab = open_tab("/")
   tab.resize(800, 1000)
   tab.focus("Marriage 2")
-  for _ in 0..3 { tab.press("tab") }
+  for _ in 0..4 { tab.press("tab") }
   wait(1s)
   expect tab.is_focused("Trace Jules the Elder's left plate")
   expect not tab.bounding_box(css(":focus")).overlaps(tab.bounding_box(css("#desk")))
 }
 
 test "the focus stays clear of the bars, going down the sheet and back up" {
-  set_time_limit(120s)
+  set_time_limit(240s)
   (width, height) = each((1280, 800), (800, 1000), (390, 800), (740, 360))
   tab = open_tab("/")
   tab.resize(width, height)
@@ -24,7 +24,7 @@ test "the focus stays clear of the bars, going down the sheet and back up" {
   tab.set_reduced_motion(true)
   tab.focus("Marriage 1")
   for key in ["tab", "shift+tab"] {
-    for _ in 0..28 {
+    for _ in 0..36 {
       tab.press(key)
       focused = tab.bounding_box(css(":focus"))
       expect not tab.bounding_boxes(css(".timeline, #desk")).any(bar => bar.overlaps(focused))

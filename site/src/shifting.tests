@@ -1,6 +1,8 @@
 // Closing up a marriage, and making room for one.
-import test_tabs { BrowserTab, css, open_blank_tab }
-import ./playing { forebears, open_printed, plates, saved_shelf, saved_text, speech }
+import test_tabs { BrowserTab, css, open_blank_tab, open_tab }
+import ./playing {
+  choose, forebears, open_printed, plates, print_at_once, saved_shelf, saved_text, speech,
+}
 import ./rules/sample_plans { exile_winner, late_nose }
 
 with test_tabs
@@ -31,6 +33,22 @@ fn highlighted(tab: BrowserTab) -> List<Int> { rows_with(tab, ".seat[aria-presse
 
 // How many generations are in ink.
 fn inked(tab: BrowserTab) -> Int { tab.count(css(".role-elder .portrait")) }
+
+fn disasters(tab: BrowserTab) -> List<Int> { rows_with(tab, ".stamp.failed") }
+
+test "closing up moves the marriages up, and costs no pull or hint" {
+  set_time_limit(120s)
+  tab = open_printed(:coronation, late_nose())
+  expect disasters(tab) == [4]
+  tab.click("Close up generation 2")
+  expect speech(tab) == "Marriages III to XI move up a generation. Lady Quince is back on the desk."
+  expect seats(tab) == "Nettle Crumb Lark Mallow Dimsey Bunting Pippin Rue Fopp Gannet -"
+  expect highlighted(tab) == [11] and younger_heirs(tab) == [4, 7, 8, 11] and inked(tab) == 2
+  choose(tab, ["Lord Huff", "Younger is heir 12"])
+  print_at_once(tab)
+  expect tab.is_visible("The chronicle is fulfilled")
+  expect tab.has_text(css(".score"), "Printed in 2 pulls, with 0 hints.")
+}
 
 test "making room moves the marriages down, and one Undo puts back the plan and its ink" {
   set_time_limit(120s)
@@ -66,4 +84,90 @@ test "the room that's made is highlighted even below a gap, and a double click m
   expect highlighted(tab) == [9]
   tab.click("Lord Huff")
   expect seats(tab) == "Nettle - Crumb Lark Mallow Dimsey Bunting Pippin Huff Rue Fopp"
+}
+
+test "a gap is closed up by the keyboard, and nobody goes back to the desk" {
+  set_time_limit(120s)
+  tab = open_tab("/")
+  choose(tab, ["Lady Nettle", "Marriage 3", "Lord Crumb"])
+  tab.press_in("Close up generation 2", each("enter", "space"))
+  expect seats(tab) == "Nettle Crumb - - - - - - - - -" and highlighted(tab) == [3]
+  expect speech(tab) == "Marriages III to XI move up a generation."
+  expect tab.is_focused("Close up generation 2")
+  for key in ["tab", "enter"] { tab.press(key) }
+  expect seats(tab) == "Nettle - Crumb - - - - - - - -" and highlighted(tab) == [2]
+}
+
+test "on a new sheet, neither control changes the plan or leaves anything to undo" {
+  tab = open_tab("/")
+  tab.click("Close up generation 5")
+  expect speech(tab) == "Nothing changes, since the sheet is blank from marriage V down."
+  tab.click("Make room in generation 1")
+  expect speech(tab) == "Nothing changes, since the sheet is blank from marriage I down."
+  expect tab.is_disabled("Undo") and tab.is_disabled("Start over") and highlighted(tab) == [1]
+}
+
+test "a forebear above the room that's made stays in ink, and closing up mends the plan" {
+  set_time_limit(120s)
+  tab = open_printed(:exile, exile_winner())
+  tab.click("Make room in generation 4")
+  expect tab.texts(css("#generation-9 .seat:has(.portrait) .plaque")) == ["Lady Cousin"]
+  expect forebears(tab)[0] == "the elder of IV"
+  expect plates(tab, "#generation-9 .role-spouse") == "blank blue"
+  tab.click("Lord Gannet")
+  print_at_once(tab)
+  expect disasters(tab) == [9]
+  choose(tab, ["Close up generation 4", "Lady Quince", "Younger is heir 12"])
+  expect saved_shelf(tab).folio("exile").sheet.plan == exile_winner()
+}
+
+test "cousins who move up with their forebears bring the same plates home" {
+  set_time_limit(120s)
+  tab = open_printed(:exile, exile_winner())
+  tab.click("Close up generation 1")
+  print_at_once(tab)
+  expect forebears(tab) == ["the elder of III", "the younger of VII"]
+  expect plates(tab, "#generation-7 .role-spouse") == "blank blue"
+  expect plates(tab, "#generation-9 .role-spouse") == "pink blank"
+  tab.click("Trace Lord Cousin's left plate")
+  expect speech(tab).starts_with("This pink plate came in with Lord Fopp")
+  expect inked(tab) == 11 and disasters(tab) == [3, 8]
+}
+
+test "a cousin whose forebear is struck out, or would be too near, takes the nearest" {
+  set_time_limit(120s)
+  (closed, said, now) = each(
+    (
+      3,
+      "Lady Cousin takes a new forebear, the younger of V.",
+      "the younger of V, the younger of VII",
+    ),
+    (
+      9,
+      "Lord Cousin takes a new forebear, the younger of VII.",
+      "the elder of IV, the younger of VII",
+    ),
+  )
+  tab = open_printed(:exile, exile_winner())
+  before = saved_text(tab)
+  tab.double_click("Close up generation {closed}")
+  expect speech(tab).ends_with("back on the desk. {said}")
+  expect forebears(tab).join(", ") == now
+  tab.click("Undo")
+  expect saved_text(tab) == before and inked(tab) == 12
+}
+
+test "closing up doesn't lift a cousin into III, and the chronicler says why" {
+  set_time_limit(120s)
+  tab = playing.open_exile()
+  choose(tab, ["Lady Lark", "Marriage 4", "Lord Cousin", "Pull the lever"])
+  before = saved_text(tab)
+  for marriage in 1..=3 {
+    tab.click("Close up generation {marriage}")
+    expect saved_text(tab) == before and highlighted(tab) == [5]
+    expect speech(tab).starts_with("Lord Cousin can't marry before generation IV.")
+  }
+
+  tab.click("Close up generation 4")
+  expect speech(tab).ends_with("Lord Cousin is back on the desk.") and highlighted(tab) == [2]
 }

@@ -197,6 +197,39 @@ pub fn Plan.choose_forebear(edit self, marriage: Marriage, forebear: Generation)
   @matches[marriage - 1].forebear = forebear
 }
 
+// The cousin whom closing up this marriage would lift too high to have a forebear.
+pub fn Plan.lifted_too_high(self, closed: Marriage) -> Suitor? {
+  spouse = try @spouse(4)
+  if spouse.is_cousin() and closed < 4 { spouse } else { none }
+}
+
+// Where the forebear of the cousin in `former` is, once a marriage above has been closed up. It's
+// none if the forebear was born of that marriage, or would be too near the cousin.
+pub fn Plan.lifted_forebear(self, former: Marriage, closed: Marriage) -> Generation? {
+  parents = (try @forebear(former)) - 1
+  if parents == closed { return none }
+  born_in = if parents > closed { parents } else { parents + 1 }
+  if is_forebear_allowed(former - 1, born_in) { born_in } else { none }
+}
+
+// Strikes out this marriage, and moves those below it up a generation. Nothing changes if that
+// would marry a cousin too early.
+pub fn Plan.close_up(edit self, closed: Marriage) {
+  if @lifted_too_high(closed) is not none { return }
+  var matches = copy @matches
+  for marriage in closed..marriages {
+    var lifted = copy @matches[marriage]
+    if lifted.forebear is not none {
+      lifted.forebear = @lifted_forebear(marriage + 1, closed) else (marriage - 2)
+    }
+
+    matches[marriage - 1] = lifted
+  }
+
+  matches[marriages - 1] = Match {}
+  @matches = matches
+}
+
 // Moves this marriage and those below it down a generation, and strikes out the last.
 pub fn Plan.make_room(edit self, marriage: Marriage) {
   var matches = copy @matches

@@ -21,8 +21,13 @@ fn lines_of(plan: Plan) -> List<Line> {
 fn expect_lines(plan: Plan, lines: [Line]) {
   for i, line in lines {
     expect (plan.spouse(i + 1), plan.successor(i + 1)) == (line.spouse, line.successor)
-    born_in = lines.find_where(it => it.label == line.parents).map(above => above + 2)
-    expect plan.forebear(i + 1) == born_in
+    if line.parents is some(label) {
+      nearest = i - 1
+      born_in = lines.find_where(it => it.label == label).map(above => above + 2) else nearest
+      expect plan.forebear(i + 1) == min(born_in, nearest)
+    } else {
+      expect plan.forebear(i + 1) is none
+    }
   }
 }
 
@@ -44,5 +49,22 @@ test "making room puts a line in, and the last drops off" (
     lines.insert(marriage - 1, new_line)
     plan.make_room(marriage)
     expect_lines(plan, lines[..11])
+  }
+}
+
+test "closing up takes a line out, unless that would marry a cousin in the first three" (
+  ranks: [u8; 12],
+  successors: [Birth; 11],
+  gaps: [Marriage; 3],
+) {
+  before = with_gaps(ranks, successors, gaps)
+  for marriage in 1..=11 {
+    var plan = copy before, lines = lines_of(before)
+    _ = lines.remove(marriage - 1)
+    lines.push(new_line)
+    plan.close_up(marriage)
+    too_early = lines[..3].first_where(it => it.parents is not none)?.spouse
+    expect before.lifted_too_high(marriage) == too_early
+    if too_early is none { expect_lines(plan, lines) } else { expect plan == before }
   }
 }

@@ -116,6 +116,20 @@ fn amendment(advice: Advice, plan: Plan) -> Text {
   changes.join(" ")
 }
 
+pub fn closing_up(closed: Marriage, before: Plan, after: Plan) -> Text {
+  if after == before { return nothing_to_move(closed) }
+  var said = "{movement(closed + 1, marriages, "up")}{farewell(before.spouse(closed))}"
+  for marriage in closed..marriages {
+    cousin = after.spouse(marriage) else continue
+    generation = after.forebear(marriage) else continue
+    if before.lifted_forebear(marriage + 1, closed) is none {
+      said.add(" {cousin.title()} takes a new forebear, {forebear(after, generation)}.")
+    }
+  }
+
+  said
+}
+
 pub fn making_room(marriage: Marriage, before: Plan, after: Plan) -> Text {
   if after == before { return nothing_to_move(marriage) }
   "{movement(marriage, marriages - 1, "down")}{farewell(before.spouse(marriages))}"

@@ -58,3 +58,26 @@ test "making room is told by what moved, and by who went back to the desk" {
   expect said_on_making_room(Plan(), 3)
     == "Nothing changes, since the sheet is blank from marriage III down."
 }
+
+fn said_on_closing_up(before: Plan, marriage: Marriage) -> Text {
+  var after = copy before
+  after.close_up(marriage)
+  closing_up(marriage, before, after)
+}
+
+test "closing up is told likewise, and names a forebear only if it's a new one" {
+  var plan = exile_winner()
+  expect said_on_closing_up(plan, 2)
+    == "Marriages III to XI move up a generation. Lady Mallow is back on the desk."
+  expect said_on_closing_up(plan, 10)
+    == "Marriage XI moves up a generation. Lord Cousin is back on the desk."
+  expect said_on_closing_up(plan, 11)
+    == "Marriage XI is struck out, and there's none below it to move. Lady Quince is back on the desk."
+
+  // Both forebears are born of the marriage that's struck out.
+  plan.choose_forebear(10, 4)
+  plan.dismiss(3)
+  expect said_on_closing_up(plan, 3)
+    == "Marriages IV to XI move up a generation. Lady Cousin takes a new forebear, the younger of V. "
+      + "Lord Cousin takes a new forebear, the younger of VII."
+}

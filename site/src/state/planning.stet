@@ -34,15 +34,19 @@ pub fn choose(suitor: Suitor) {
 
 pub fn marry(marriage: Marriage, suitor: Suitor) {
   if game.arranged.too_early(marriage, suitor) is some(cousin) {
-    press.halt()
-    topic.remark(
-      "{cousin.title()} can't marry before generation IV. A cousin needs a forebear who was passed over at least two generations above."
-    )
+    refuse(cousin)
     return
   }
 
   change(plan => plan.marry(marriage, suitor))
   @picked = game.arranged.next_vacancy(marriage)
+}
+
+fn refuse(cousin: Suitor) {
+  press.halt()
+  topic.remark(
+    "{cousin.title()} can't marry before generation IV. A cousin needs a forebear who was passed over at least two generations above."
+  )
 }
 
 pub fn dismiss(marriage: Marriage) {
@@ -57,6 +61,18 @@ pub fn choose_successor(marriage: Marriage, birth: Birth) {
 
 pub fn choose_forebear(marriage: Marriage, forebear: Generation) {
   change(plan => plan.choose_forebear(marriage, forebear))
+}
+
+pub fn close_up(marriage: Marriage) {
+  if game.arranged.lifted_too_high(marriage) is some(cousin) {
+    refuse(cousin)
+    return
+  }
+
+  before = copy game.arranged
+  put_everything_down()
+  change(plan => plan.close_up(marriage))
+  topic.remark(words.closing_up(marriage, before, game.arranged))
 }
 
 pub fn make_room(marriage: Marriage) {

@@ -8,6 +8,13 @@ pub view Shifts(marriage: Marriage) {
   <div class="shifts">
     <button
       class="shift"
+      aria-label="Close up generation {marriage}"
+      on.click={if event.click_count <= 1 { planning.close_up(marriage) }}
+    >
+      <Icon name={icons.arrow_up_to_line}/>"Close up"
+    </button>
+    <button
+      class="shift"
       aria-label="Make room in generation {marriage}"
       on.click={if event.click_count <= 1 { planning.make_room(marriage) }}
     >
