@@ -1,8 +1,10 @@
 // Closing up a marriage, and making room for one.
-import test_tabs { BrowserTab, css, open_blank_tab, open_tab }
+import test_tabs { BrowserTab, css, open_blank_tab, open_tab, wait }
+import ./chronicles/library { Book }
 import ./playing {
   choose, forebears, open_printed, plates, print_at_once, saved_shelf, saved_text, speech,
 }
+import ./rules/plan { Plan }
 import ./rules/sample_plans { exile_winner, late_nose }
 
 with test_tabs
@@ -41,7 +43,7 @@ test "closing up moves the marriages up, and costs no pull or hint" {
   tab = open_printed(:coronation, late_nose())
   expect disasters(tab) == [4]
   tab.click("Close up generation 2")
-  expect speech(tab) == "Marriages III to XI move up a generation. Lady Quince is back on the desk."
+  expect speech(tab) == "Marriages III to XI move up. Lady Quince is back on the desk."
   expect seats(tab) == "Nettle Crumb Lark Mallow Dimsey Bunting Pippin Rue Fopp Gannet -"
   expect highlighted(tab) == [11] and younger_heirs(tab) == [4, 7, 8, 11] and inked(tab) == 2
   choose(tab, ["Lord Huff", "Younger is heir 12"])
@@ -55,7 +57,7 @@ test "making room moves the marriages down, and one Undo puts back the plan and 
   tab = open_printed(:coronation, late_nose())
   before = saved_text(tab)
   tab.click("Make room in generation 5")
-  expect speech(tab) == "Marriages V to X move down a generation. Lord Gannet is back on the desk."
+  expect speech(tab) == "Marriages V to X move down. Lord Gannet is back on the desk."
   expect seats(tab) == "Nettle Quince Crumb Lark - Mallow Dimsey Bunting Pippin Rue Fopp"
   expect highlighted(tab) == [5] and younger_heirs(tab) == [5, 9, 10] and inked(tab) == 5
   tab.click("Undo")
@@ -92,7 +94,7 @@ test "a gap is closed up by the keyboard, and nobody goes back to the desk" {
   choose(tab, ["Lady Nettle", "Marriage 3", "Lord Crumb"])
   tab.press_in("Close up generation 2", each("enter", "space"))
   expect seats(tab) == "Nettle Crumb - - - - - - - - -" and highlighted(tab) == [3]
-  expect speech(tab) == "Marriages III to XI move up a generation."
+  expect speech(tab) == "Marriages III to XI move up."
   expect tab.is_focused("Close up generation 2")
   for key in ["tab", "enter"] { tab.press(key) }
   expect seats(tab) == "Nettle - Crumb - - - - - - - -" and highlighted(tab) == [2]
@@ -137,16 +139,8 @@ test "cousins who move up with their forebears bring the same plates home" {
 test "a cousin whose forebear is struck out, or would be too near, takes the nearest" {
   set_time_limit(120s)
   (closed, said, now) = each(
-    (
-      3,
-      "Lady Cousin takes a new forebear, the younger of V.",
-      "the younger of V, the younger of VII",
-    ),
-    (
-      9,
-      "Lord Cousin takes a new forebear, the younger of VII.",
-      "the elder of IV, the younger of VII",
-    ),
+    (3, "Lady Cousin's new forebear is the younger of V.", "the younger of V, the younger of VII"),
+    (9, "Lord Cousin's new forebear is the younger of VII.", "the elder of IV, the younger of VII"),
   )
   tab = open_printed(:exile, exile_winner())
   before = saved_text(tab)
@@ -170,4 +164,53 @@ test "closing up doesn't lift a cousin into III, and the chronicler says why" {
 
   tab.click("Close up generation 4")
   expect speech(tab).ends_with("Lord Cousin is back on the desk.") and highlighted(tab) == [2]
+}
+
+test "every marriage of every chronicle has both controls, named with its generation" {
+  set_time_limit(120s)
+  tab = open_tab("/")
+  for book in Book.all {
+    choose(tab, [book.chronicle().title, "Lady Lark", "Make room in generation 1"])
+    expect seats(tab).starts_with("- Lark -")
+    tab.click("Close up generation 1")
+    expect seats(tab).starts_with("Lark - -") and tab.count(css(".shift")) == 22
+  }
+
+  for marriage in 1..=11 {
+    expect [1, 2].map(n => tab.name_of(css("#generation-{marriage} .shift:nth-child({n})")))
+      == ["Close up generation {marriage}", "Make room in generation {marriage}"]
+  }
+}
+
+test "the controls cover no face, plate or word, and are big enough to press" {
+  set_time_limit(300s)
+  (book, plan) =
+    each((Book.coronation, Plan()), (Book.whole_truth, late_nose()), (Book.exile, exile_winner()))
+  tab = open_printed(book, plan)
+  for width in [320, 390, 600, 900, 1280] {
+    tab.resize(width, 900)
+    wait(1s)
+    controls = tab.bounding_boxes(css(".shift"))
+    obstacles = tab.bounding_boxes(
+      css(
+        ".generation :is(.frame, .nose, .plate, .plaque, .tag, .dismiss, .stamp, .notice > :not(.shifts))"
+      )
+    )
+    expect controls.size == 22 and not tab.overflows_horizontally(css("html"))
+    for control in controls {
+      expect not obstacles.any(it => it.overlaps(control))
+      expect controls.count(it => it.overlaps(control)) == 1
+      expect control.x >= 0 and control.x + control.width <= F64(width)
+      expect control.width >= 44 and control.height >= 24
+    }
+  }
+}
+
+test "on a phone, each control shows its own generation and takes a finger" {
+  set_time_limit(120s)
+  open_printed(:exile, exile_winner()).close()
+  tab = open_phone()
+  expect tab.texts(css("#generation-9 .shift small")) == ["marriage IX", "in IX"]
+  tab.tap("Close up generation 9")
+  expect speech(tab).ends_with("Lord Cousin's new forebear is the younger of VII.")
 }

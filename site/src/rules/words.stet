@@ -123,7 +123,7 @@ pub fn closing_up(closed: Marriage, before: Plan, after: Plan) -> Text {
     cousin = after.spouse(marriage) else continue
     generation = after.forebear(marriage) else continue
     if before.lifted_forebear(marriage + 1, closed) is none {
-      said.add(" {cousin.title()} takes a new forebear, {forebear(after, generation)}.")
+      said.add(" {cousin.title()}'s new forebear is {forebear(after, generation)}.")
     }
   }
 
@@ -145,11 +145,9 @@ fn movement(first: Generation, last: Marriage, direction: Str) -> Text {
     return "Marriage XI is struck out, and there's none below it to move."
   }
 
-  if first == last {
-    return "Marriage {numeral(first)} moves {direction} a generation."
-  }
+  if first == last { return "Marriage {numeral(first)} moves {direction}." }
 
-  "Marriages {numeral(first)} to {numeral(last)} move {direction} a generation."
+  "Marriages {numeral(first)} to {numeral(last)} move {direction}."
 }
 
 fn farewell(spouse: Suitor?) -> Text {

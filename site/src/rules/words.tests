@@ -49,12 +49,11 @@ fn said_on_making_room(before: Plan, marriage: Marriage) -> Text {
 
 test "making room is told by what moved, and by who went back to the desk" {
   var plan = late_nose()
-  expect said_on_making_room(plan, 10)
-    == "Marriage X moves down a generation. Lord Gannet is back on the desk."
+  expect said_on_making_room(plan, 10) == "Marriage X moves down. Lord Gannet is back on the desk."
   expect said_on_making_room(plan, 11)
     == "Marriage XI is struck out, and there's none below it to move. Lord Gannet is back on the desk."
   plan.dismiss(11)
-  expect said_on_making_room(plan, 1) == "Marriages I to X move down a generation."
+  expect said_on_making_room(plan, 1) == "Marriages I to X move down."
   expect said_on_making_room(Plan(), 3)
     == "Nothing changes, since the sheet is blank from marriage III down."
 }
@@ -68,9 +67,8 @@ fn said_on_closing_up(before: Plan, marriage: Marriage) -> Text {
 test "closing up is told likewise, and names a forebear only if it's a new one" {
   var plan = exile_winner()
   expect said_on_closing_up(plan, 2)
-    == "Marriages III to XI move up a generation. Lady Mallow is back on the desk."
-  expect said_on_closing_up(plan, 10)
-    == "Marriage XI moves up a generation. Lord Cousin is back on the desk."
+    == "Marriages III to XI move up. Lady Mallow is back on the desk."
+  expect said_on_closing_up(plan, 10) == "Marriage XI moves up. Lord Cousin is back on the desk."
   expect said_on_closing_up(plan, 11)
     == "Marriage XI is struck out, and there's none below it to move. Lady Quince is back on the desk."
 
@@ -78,6 +76,6 @@ test "closing up is told likewise, and names a forebear only if it's a new one" 
   plan.choose_forebear(10, 4)
   plan.dismiss(3)
   expect said_on_closing_up(plan, 3)
-    == "Marriages IV to XI move up a generation. Lady Cousin takes a new forebear, the younger of V. "
-      + "Lord Cousin takes a new forebear, the younger of VII."
+    == "Marriages IV to XI move up. Lady Cousin's new forebear is the younger of V. "
+      + "Lord Cousin's new forebear is the younger of VII."
 }

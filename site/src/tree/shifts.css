@@ -14,9 +14,12 @@
 }
 
 .shift:hover { border-color: var(--ink); background: var(--pale-gold); color: var(--ink) }
+small { display: none }
 
-/* Where the notice hangs across the pipes, the controls keep to either side of them. */
+/* Where the notice hangs across the pipes, the controls keep to either side of them. They're then
+   between two generations, so each names its own. */
 @container (width < 36rem) {
   .shifts { justify-content: space-between; margin: 0.4rem 0.3rem 0 }
-  .shift { min-height: 2rem; font-size: 0.75rem }
+  .shift { min-height: 2rem; font-size: 0.75rem; line-height: 1.05 }
+  small { display: block; font-size: 0.68rem; font-style: italic }
 }
