@@ -41,6 +41,17 @@ test "no control writes over a sheet that its tab hasn't seen" {
   }
 }
 
+test "a tab that slept through another's marriages neither closes up nor makes room" {
+  set_time_limit(120s)
+  (sleeper, other) = (open_tab("/"), open_tab("/", browser: "other"))
+  sleeper.click("Lady Lark")
+  choose(other, ["Lord Fopp", "Lady Rue"])
+  miss_the_work_of(sleeper, other)
+  sleeper.click(each("Close up generation 1", "Make room in generation 1"))
+  expect sleeper.stored(:local, "shelf") == other.stored(:local, "shelf")
+  expect speech(sleeper).contains("another tab") and sleeper.is_disabled("Undo")
+}
+
 test "opening a chronicle in one tab doesn't take Undo away from another" {
   (first, second) = (open_tab("/"), open_tab("/"))
   first.click("Hint")

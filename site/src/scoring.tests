@@ -60,7 +60,20 @@ fn Model.pull(edit self) {
 }
 
 // There are few, so that a plan often comes round again.
-type Move = pull | undo | hint | switch_second | switch_eleventh | switch_twelfth | send_away
+type Move =
+  | pull
+  | undo
+  | hint
+  | switch_second
+  | switch_eleventh
+  | switch_twelfth
+  | send_away
+  | close_up(Int)
+  | make_room(Int)
+
+const plain_moves: List<Move> = [
+  :pull, :undo, :hint, :switch_second, :switch_eleventh, :switch_twelfth, :send_away,
+]
 
 fn switch_heir(tab: BrowserTab, generation: Int) {
   tab.click(css("#generation-{generation} .spare"))
@@ -76,6 +89,8 @@ fn play(tab: BrowserTab, move: Move) {
     :switch_eleventh => switch_heir(tab, 11)
     :switch_twelfth => switch_heir(tab, 12)
     :send_away => if tab.count(dismiss) == 1 { tab.click(dismiss) }
+    :close_up(marriage) => tab.click("Close up generation {marriage}")
+    :make_room(marriage) => tab.click("Make room in generation {marriage}")
   }
 }
 
@@ -104,8 +119,20 @@ test "ink, counts and honors follow the rules through random moves, and back" {
 
   // A game takes seconds, so there are only a dozen.
   var rng = random.new(each(0..12))
-  moves = List.filled_by(15, _ => Move.all[rng.below(Move.all.size)])
+  moves = List.filled_by(15, _ => plain_moves[rng.below(plain_moves.size)])
   compare_with_model(moves + List.filled(5, Move.undo))
+}
+
+test "closing up and making room keep those rules too, among other moves" {
+  set_time_limit(120s)
+  var rng = random.new(each(0..4)), moves: List<Move> = [:pull]
+  for _ in 0..6 {
+    marriage = 1 + rng.below(11)
+    moves.push(if rng.below(2) == 0 { :close_up(marriage) } else { :make_room(marriage) })
+    moves.push(plain_moves[rng.below(plain_moves.size)])
+  }
+
+  compare_with_model(moves + List.filled(7, Move.undo))
 }
 
 test "Undo keeps later ink that's still true, and reaches back past hints and pulls" {

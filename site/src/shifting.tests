@@ -166,6 +166,15 @@ test "closing up doesn't lift a cousin into III, and the chronicler says why" {
   expect speech(tab).ends_with("Lord Cousin is back on the desk.") and highlighted(tab) == [2]
 }
 
+test "either control stops the press, and Undo puts back all that it was printing" {
+  set_time_limit(120s)
+  tab = playing.open_arranged(:coronation, late_nose())
+  choose(tab, ["Pull the lever", each("Close up generation 9", "Make room in generation 9")])
+  expect speech(tab).ends_with("is back on the desk.") and inked(tab) == 9
+  tab.click("Undo")
+  expect inked(tab) == 12 and saved_shelf(tab).folio("coronation").sheet.plan == late_nose()
+}
+
 test "every marriage of every chronicle has both controls, named with its generation" {
   set_time_limit(120s)
   tab = open_tab("/")
