@@ -199,6 +199,13 @@ pub fn Plan.choose_forebear(edit self, marriage: Marriage, forebear: Generation)
 
 // The cousin whom closing up this marriage would lift too high to have a forebear.
 pub fn Plan.lifted_too_high(self, closed: Marriage) -> Suitor? {
+  claim result
+    == if closed <= 3 and @spouse(4) is some(:lord_cousin | :lady_cousin) {
+      @spouse(4)
+    } else {
+      none
+    }
+
   spouse = try @spouse(4)
   if spouse.is_cousin() and closed < 4 { spouse } else { none }
 }
@@ -215,6 +222,34 @@ pub fn Plan.lifted_forebear(self, former: Marriage, closed: Marriage) -> Generat
 // Strikes out this marriage, and moves those below it up a generation. Nothing changes if that
 // would marry a cousin too early.
 pub fn Plan.close_up(edit self, closed: Marriage) {
+  spec was = old @matches
+  spec is_refused = closed <= 3 and was[3].spouse is some(:lord_cousin | :lady_cousin)
+  claim if is_refused { identical(self, old self) } else { @matches[marriages - 1] == Match {} }
+  claim every i in 0..closed - 1 { @matches[i] == was[i] }
+  claim is_refused or every i in closed..marriages {
+    @matches[i - 1].spouse == was[i].spouse and @matches[i - 1].successor == was[i].successor
+  }
+
+  // A forebear is born of the same marriage as before, if that remains and is far enough above the
+  // cousin. Otherwise the cousin has the nearest.
+  claim is_refused or every marriage in closed..marriages {
+    if was[marriage].forebear is some(had) {
+      parents = if had - 1 > closed { had - 2 } else { had - 1 }
+      @forebear(marriage)
+        == if had - 1 != closed and parents + 1 <= marriage - 2 {
+          parents + 1
+        } else {
+          marriage - 2
+        }
+    }
+  }
+
+  // Nobody loses a place but the spouse who's struck out.
+  claim every suitor: Suitor {
+    (@marriage_of(suitor) is none)
+      == (old @marriage_of(suitor) is none or (not is_refused and was[closed - 1].spouse == suitor))
+  }
+
   if @lifted_too_high(closed) is not none { return }
   var matches = copy @matches
   for marriage in closed..marriages {
@@ -232,6 +267,27 @@ pub fn Plan.close_up(edit self, closed: Marriage) {
 
 // Moves this marriage and those below it down a generation, and strikes out the last.
 pub fn Plan.make_room(edit self, marriage: Marriage) {
+  spec was = old @matches
+  claim @matches[marriage - 1] == Match {}
+  claim every i in 0..marriage - 1 { @matches[i] == was[i] }
+  claim every i in marriage..marriages {
+    @matches[i].spouse == was[i - 1].spouse and @matches[i].successor == was[i - 1].successor
+  }
+
+  // A forebear is born of the same marriage as before.
+  claim every i in marriage..marriages {
+    if was[i - 1].forebear is some(had) {
+      parents = if had - 1 >= marriage { had } else { had - 1 }
+      @matches[i].forebear == parents + 1
+    }
+  }
+
+  // Nobody loses a place but the spouse who was in the last marriage.
+  claim every suitor: Suitor {
+    (@marriage_of(suitor) is none)
+      == (old @marriage_of(suitor) is none or was[marriages - 1].spouse == suitor)
+  }
+
   var matches = copy @matches
   for former in marriage..marriages {
     // A forebear is born one generation below the marriage that it moves with.
@@ -241,6 +297,19 @@ pub fn Plan.make_room(edit self, marriage: Marriage) {
 
   matches[marriage - 1] = Match {}
   @matches = matches
+}
+
+// To make room and close it up again costs nothing but the last marriage, and no cousin a forebear.
+pub proof fn closing_up_takes_back_room(plan: Plan, marriage: Marriage) {
+  spec after = with_room_closed_up(plan, marriage)
+  claim every i in 0..marriages - 1 { after.matches[i] == plan.matches[i] }
+}
+
+spec fn with_room_closed_up(plan: Plan, marriage: Marriage) -> Plan {
+  var changed = plan
+  changed.make_room(marriage)
+  changed.close_up(marriage)
+  changed
 }
 
 spec fn differ_only_in(marriage: Marriage, a: Plan, b: Plan) -> Bool {

@@ -91,6 +91,18 @@ pub fn Sheet.go_back_to(edit self, earlier: Sheet) {
   @printed = max(@printed, earlier.printed)
 }
 
+// However much a change moves, one Undo leaves the sheet just as it was.
+pub proof fn undo_takes_back_any_change(sheet: Sheet, plan: Plan) {
+  claim revised_and_undone(sheet, plan) == sheet
+}
+
+spec fn revised_and_undone(sheet: Sheet, plan: Plan) -> Sheet {
+  var changed = sheet
+  changed.revise(plan)
+  changed.go_back_to(sheet)
+  changed
+}
+
 fn is_same_couple(a: Plan, b: Plan, marriage: Marriage) -> Bool {
   a.spouse(marriage) == b.spouse(marriage)
     and a.forebear(marriage) == b.forebear(marriage)
