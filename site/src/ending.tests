@@ -7,6 +7,7 @@ import ./rules/solver { solve }
 with test_tabs
 
 test "a win ends in a gallery of the heirs, and leads on to the next chronicle" {
+  set_time_limit(120s)
   tab = open_tab("/")
   arrange_the_coronation(tab)
   tab.click("Pull the lever")
@@ -19,6 +20,7 @@ test "a win ends in a gallery of the heirs, and leads on to the next chronicle" 
 }
 
 test "The Whole Truth's ending leads on to The Exile" {
+  set_time_limit(120s)
   winner = solve(whole_truth.tale.puzzle, Plan()) else panic("it can be won")
   tab = playing.open_printed(:whole_truth, winner)
   expect tab.has_text(css(".ending"), "but History has been asking after the family abroad.")

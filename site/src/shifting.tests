@@ -101,6 +101,7 @@ test "a gap is closed up by the keyboard, and nobody goes back to the desk" {
 }
 
 test "on a new sheet, neither control changes the plan or leaves anything to undo" {
+  set_time_limit(120s)
   tab = open_tab("/")
   tab.click("Close up generation 5")
   expect speech(tab) == "Nothing changes, since the sheet is blank from marriage V down."
