@@ -19,6 +19,15 @@ pub fn open_sheet(book: Book, sheet: Sheet) -> BrowserTab {
   open_saved(json.encode(shelf))
 }
 
+pub fn open_phone() -> BrowserTab {
+  tab = open_blank_tab()
+  tab.resize(390, 800)
+  tab.add_touch_screen()
+  tab.set_reduced_motion(true)
+  tab.visit("/")
+  tab
+}
+
 pub fn saved_text(tab: BrowserTab) -> Text {
   tab.stored(:local, "shelf") else panic("nothing was saved")
 }
@@ -32,6 +41,22 @@ pub fn choose(tab: BrowserTab, suitors: [Str]) {
 pub fn spouses(tab: BrowserTab) -> List<Text> {
   tab.texts(css(".role-spouse:not(.pencil) .plaque"))
 }
+
+// The spouses from I down, with a dash for an empty marriage.
+pub fn seats(tab: BrowserTab) -> Text {
+  tab.texts(css(".seat .plaque"))
+    .map(it => it.replace("Spouse", "-").replace("Lord ", "").replace("Lady ", ""))
+    .join(" ")
+}
+
+pub fn rows_with(tab: BrowserTab, selector: Str) -> List<Int> {
+  List.filled_by(12, i => i + 1).filter(it => tab.count(css("#generation-{it} {selector}")) > 0)
+}
+
+pub fn highlighted(tab: BrowserTab) -> List<Int> { rows_with(tab, ".seat[aria-pressed=true]") }
+
+// How many generations are in ink.
+pub fn inked(tab: BrowserTab) -> Int { tab.count(css(".role-elder .portrait")) }
 
 // The inks of the two plates inside an element, such as "blue pink".
 pub fn plates(tab: BrowserTab, holder: Str) -> Text {

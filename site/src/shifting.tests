@@ -1,40 +1,16 @@
 // Closing up a marriage, and making room for one.
-import test_tabs { BrowserTab, css, open_blank_tab, open_tab, wait }
+import test_tabs { BrowserTab, css, open_tab, wait }
 import ./chronicles/library { Book }
 import ./playing {
-  choose, forebears, open_printed, plates, print_at_once, saved_shelf, saved_text, speech,
+  choose, forebears, highlighted, inked, open_phone, open_printed, plates, print_at_once, rows_with,
+  saved_shelf, saved_text, seats, speech,
 }
 import ./rules/plan { Plan }
 import ./rules/sample_plans { exile_winner, late_nose }
 
 with test_tabs
 
-fn open_phone() -> BrowserTab {
-  tab = open_blank_tab()
-  tab.resize(390, 800)
-  tab.add_touch_screen()
-  tab.set_reduced_motion(true)
-  tab.visit("/")
-  tab
-}
-
-// The spouses from I down, with a dash for an empty marriage.
-fn seats(tab: BrowserTab) -> Text {
-  tab.texts(css(".seat .plaque"))
-    .map(it => it.replace("Spouse", "-").replace("Lord ", "").replace("Lady ", ""))
-    .join(" ")
-}
-
-fn rows_with(tab: BrowserTab, selector: Str) -> List<Int> {
-  List.filled_by(12, i => i + 1).filter(it => tab.count(css("#generation-{it} {selector}")) > 0)
-}
-
 fn younger_heirs(tab: BrowserTab) -> List<Int> { rows_with(tab, ".role-younger .heir") }
-
-fn highlighted(tab: BrowserTab) -> List<Int> { rows_with(tab, ".seat[aria-pressed=true]") }
-
-// How many generations are in ink.
-fn inked(tab: BrowserTab) -> Int { tab.count(css(".role-elder .portrait")) }
 
 fn disasters(tab: BrowserTab) -> List<Int> { rows_with(tab, ".stamp.failed") }
 
