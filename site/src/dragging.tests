@@ -1,5 +1,9 @@
 import test_tabs { BrowserTab, css, open_blank_tab, open_tab, wait }
-import ./playing { spouses }
+import ./playing {
+  forebears, inked, open_arranged, open_phone, open_printed, print_at_once, saved_text, seats,
+  speech, spouses,
+}
+import ./rules/sample_plans { coronation_winner, exile_winner }
 
 with test_tabs
 
@@ -8,6 +12,12 @@ fn carry(tab: BrowserTab, from: Str, to: Str) {
   tab.pointer_down()
   tab.point_at(from, 45, 45)
   tab.point_at(to, 30, 30)
+}
+
+fn rest_a_finger(tab: BrowserTab, target: Str, time: Duration) {
+  tab.finger_down(target, 15, 15)
+  wait(time)
+  tab.finger_up()
 }
 
 test "a suitor is dragged into a marriage, on to another, and back to the desk" {
@@ -82,4 +92,54 @@ test "a finger that rests on a suitor drags it, and doesn't scroll the sheet" {
   tab.finger_move("Marriage 3", 20, 40)
   tab.finger_up()
   expect tab.texts(css(".wed")) == ["III"] and tab.bounding_box("Marriage 2") == seat
+}
+
+test "a slow tap on a cousin's card leaves her forebear alone" {
+  set_time_limit(120s)
+  open_arranged(:exile, exile_winner()).close()
+  tab = open_phone()
+  rest_a_finger(tab, "Lady Cousin", 350ms)
+  expect speech(tab).starts_with("Every heir is married.")
+    and forebears(tab)[0] == "the elder of IV"
+  print_at_once(tab)
+  expect tab.texts(css(".seal")) == ["★"]
+}
+
+test "a slow tap on a spouse's card takes no ink, and a click that slips swaps as any click does" {
+  set_time_limit(120s)
+  tab = open_printed(:coronation, coronation_winner())
+  before = saved_text(tab)
+  rest_a_finger(tab, "Lord Crumb", 1s)
+  expect inked(tab) == 12
+  tab.click("Marriage 5")
+  tab.point_at("Lord Crumb", 30, 30)
+  tab.pointer_down()
+  tab.point_at("Lord Crumb", 35, 30)
+  tab.pointer_up()
+  expect seats(tab).starts_with("Nettle Dimsey Lark Mallow Crumb") and inked(tab) == 2
+  tab.click("Undo")
+  expect saved_text(tab) == before and inked(tab) == 12
+}
+
+test "a suitor who's dragged back to her card doesn't marry, but a slow tap marries her" {
+  set_time_limit(120s)
+  tab = open_tab("/")
+  carry(tab, "Lady Rue", "Marriage 1")
+  tab.point_at("Lady Rue", 30, 30)
+  tab.pointer_up()
+  expect spouses(tab).is_empty() and tab.is_disabled("Undo")
+  rest_a_finger(tab, "Lady Rue", 1s)
+  expect seats(tab) == "Rue - - - - - - - - - -"
+}
+
+test "a spouse is sent away by a drag from the sheet to the desk, and not by one across the desk" {
+  set_time_limit(120s)
+  tab = open_printed(:coronation, coronation_winner())
+  before = saved_text(tab)
+  tab.drag("Lord Crumb", "Lord Huff")
+  expect saved_text(tab) == before and tab.is_disabled("Undo")
+  tab.drag("Marriage 2", "Lord Crumb")
+  expect seats(tab).starts_with("Nettle - Lark")
+  tab.click("Undo")
+  expect saved_text(tab) == before and inked(tab) == 12
 }
