@@ -1,0 +1,120 @@
+// Tries each way to press or drag, with drawn suitors and marriages, and compares the sheet after
+// each one with a plain model of README.md's rules.
+import random
+import test_tabs { BrowserTab, css, open_blank_tab, wait }
+import ./chronicles/library { Book }
+import ./playing { highlighted, open_printed, saved_shelf }
+import ./rules/people { Suitor }
+import ./rules/plan { Marriage, Plan }
+import ./rules/sample_plans { coronation_winner, exile_winner }
+
+with test_tabs
+
+type Hand = mouse | finger
+type Spot = card(Suitor) | seat(Marriage) | timeline
+
+// A gesture goes to each spot of its `route` in turn, so one with no route is a press.
+data Gesture { from: Spot, route: List<Spot> = [], rest: Duration = 400ms, slip: F64 = 0.0 }
+
+fn Spot.target(self) -> Text {
+  match self {
+    :card(suitor) => suitor.title()
+    :seat(marriage) => "Marriage {marriage}"
+    :timeline => "Go to generation 3"
+  }
+}
+
+fn Gesture.begin(self, tab: BrowserTab, hand: Hand) {
+  move_to = @route.map(spot => (spot.target(), 12.0))
+  match hand {
+    :mouse => {
+      tab.point_at(@from.target(), 12, 12)
+      tab.pointer_down()
+    }
+    :finger => tab.finger_down(@from.target(), 12, 12)
+  }
+
+  wait(@rest)
+  for (target, y) in [(@from.target(), 12.0 + @slip)] + move_to {
+    if hand == :mouse { tab.point_at(target, 12, y) } else { tab.finger_move(target, 12, y) }
+  }
+}
+
+fn let_go(tab: BrowserTab, hand: Hand) {
+  if hand == :mouse { tab.pointer_up() } else { tab.finger_up() }
+}
+
+fn Gesture.outcome(self, take plan: Plan, current: Marriage?) -> Plan {
+  match (@from, @route.last()) {
+    (:card(suitor), none) => if current is some(marriage) { plan.marry(marriage, suitor) }
+    (:card(suitor), some(:seat(to))) => plan.marry(to, suitor)
+    (:seat(from), some(:seat(to))) => plan.marry(to, plan.spouse(from) else panic("it's full"))
+    (:seat(from), some(:card(_))) => plan.dismiss(from)
+    else => {}
+  }
+
+  plan
+}
+
+// V to VIII are in sight.
+fn draw_marriage(edit rng: random.Rng) -> Marriage { 5 + rng.below(4) }
+
+fn draw_gestures(edit rng: random.Rng, book: Book) -> List<Gesture> {
+  var suitors = book.chronicle().puzzle.court.suitors(), found = List<Gesture>()
+  for is_from_desk in [true, false] {
+    for shape in 0..8 {
+      rng.shuffle(edit suitors)
+      (card, seat) = (Spot.card(suitors[1]), Spot.seat(draw_marriage(edit rng)))
+      from = if is_from_desk { Spot.card(suitors[0]) } else { Spot.seat(draw_marriage(edit rng)) }
+      found.push(match shape {
+        0 => Gesture { from, rest: 1200ms }
+        1 => Gesture { from, rest: 0ms, slip: 6 }
+        2 => Gesture { from, rest: 0ms, slip: 30 }
+        3 => Gesture { from, slip: 30 }
+        4 => Gesture { from, route: [if rng.below(2) == 0 { card } else { seat }, from] }
+        5 => Gesture { from, route: [card] }
+        6 => Gesture { from, route: [seat] }
+        else => Gesture { from, route: [seat, :timeline] }
+      })
+    }
+  }
+
+  found
+}
+
+fn open_tall(book: Book) -> BrowserTab {
+  open_printed(book, if book == :exile { exile_winner() } else { coronation_winner() }).close()
+  tab = open_blank_tab()
+  tab.resize(420, 2000)
+  tab.add_touch_screen()
+  tab.set_reduced_motion(true)
+  tab.visit("/")
+  tab
+}
+
+fn show_the_middle(tab: BrowserTab) {
+  for generation in [8, 5] { tab.click("Go to generation {generation}") }
+}
+
+test "a press or a drag makes just the change that it should, and one Undo takes that back" {
+  set_time_limit(300s)
+  (book, hand) = (each(Book.coronation, Book.exile), each(Hand.all))
+  var rng = random.new(2 * Int(book) + Int(hand))
+  tab = open_tall(book)
+  before = saved_shelf(tab).folio(book.name)
+  for gesture in draw_gestures(edit rng, book) {
+    if rng.below(4) > 0 { tab.click("Marriage {draw_marriage(edit rng)}") }
+    expected = gesture.outcome(before.sheet.plan, highlighted(tab).first())
+    show_the_middle(tab)
+    gesture.begin(tab, hand)
+    let_go(tab, hand)
+    expect saved_shelf(tab).folio(book.name).sheet.plan == expected
+    if gesture is Gesture { from: :seat(marriage), route: [], .. } and gesture.rest > 0ms {
+      expect highlighted(tab) == [marriage]
+    }
+
+    if expected != before.sheet.plan { tab.click("Undo") }
+    expect saved_shelf(tab).folio(book.name) == before and tab.is_disabled("Undo")
+    expect tab.count(css(".carried, .aimed-at")) == 0
+  }
+}
