@@ -43,6 +43,7 @@ view Page() {
   // listening for them when the finger came down. That's why `on.touchmove` is needed.
   <div
     class="page light"
+    on.mount={carrying.listen()}
     on.keydown={press_key(event)}
     on.touchmove={if carrying.held is not none { event.prevent_default() }}
   >

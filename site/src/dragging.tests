@@ -1,7 +1,7 @@
 import test_tabs { BrowserTab, css, open_blank_tab, open_tab, wait }
 import ./playing {
-  forebears, inked, open_arranged, open_phone, open_printed, print_at_once, saved_text, seats,
-  speech, spouses,
+  forebears, highlighted, inked, open_arranged, open_phone, open_printed, print_at_once, saved_text,
+  seats, speech, spouses,
 }
 import ./rules/sample_plans { coronation_winner, exile_winner }
 
@@ -142,4 +142,30 @@ test "a spouse is sent away by a drag from the sheet to the desk, and not by one
   expect seats(tab).starts_with("Nettle - Lark")
   tab.click("Undo")
   expect saved_text(tab) == before and inked(tab) == 12
+}
+
+test "a finger that sweeps off a card at once scrolls the sheet, and marries nobody" {
+  set_time_limit(120s)
+  tab = open_phone()
+  top = tab.bounding_box("Marriage 1").y
+  tab.finger_down("Lady Rue", 15, 15)
+  tab.finger_move("Lady Rue", 15, -150)
+  if each(true, false) {
+    tab.finger_move("Lady Rue", 15, 15)
+  } else {
+    expect tab.bounding_box("Marriage 1").y < top - 50
+  }
+
+  tab.finger_up()
+  expect spouses(tab).is_empty()
+}
+
+test "a slow tap on a spouse moves nobody, even if the press scrolls the sheet under the finger" {
+  set_time_limit(120s)
+  open_arranged(:coronation, coronation_winner()).close()
+  tab = open_phone()
+  tab.tap("Pull the lever")
+  before = saved_text(tab)
+  rest_a_finger(tab, "Marriage 2", 4s)
+  expect saved_text(tab) == before and highlighted(tab) == [2]
 }

@@ -43,6 +43,7 @@ view Card(suitor: Suitor) {
   // The second click of a double click would only move the suitor on to the next marriage.
   <button
     class="suitor"
+    id="card-{suitor.name}"
     class.married={@marriage is not none}
     aria-label={suitor.title()}
     aria-description="{@plates}{@marriage.map(it => ", in marriage {it}") else ""}"

@@ -94,7 +94,7 @@ view Seat(place: Place, person: Person?) {
     aria-pressed={@is_current}
     aria-description={@spouse?.title() else "empty"}
     class.aimed-at={carrying.target == @marriage}
-    on.pointerdown={if @spouse is some(spouse) { carrying.begin(spouse, event) }}
+    on.pointerdown={if @spouse is some(spouse) { carrying.begin(spouse, event, seat: @marriage) }}
     on.click={planning.pick(@marriage)}
   >
     if @spouse is some(spouse) {
