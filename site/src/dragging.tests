@@ -40,8 +40,10 @@ test "a drag that's called off, or dropped on nothing, marries nobody" {
   carry(tab, "Lady Rue", "Marriage 1")
   tab.press("escape")
   tab.pointer_up()
+  expect spouses(tab).is_empty()
   carry(tab, "Lady Rue", "The Lean Years")
   tab.pointer_up()
+  expect spouses(tab).is_empty()
   carry(tab, "Lady Rue", "Marriage 1")
   tab.point_at("Lady Rue", 30, 30)
   tab.pointer_up()
@@ -168,4 +170,20 @@ test "a slow tap on a spouse moves nobody, even if the press scrolls the sheet u
   before = saved_text(tab)
   rest_a_finger(tab, "Marriage 2", 4s)
   expect saved_text(tab) == before and highlighted(tab) == [2]
+}
+
+test "after Escape, letting go changes nothing, and the next drag works" {
+  set_time_limit(120s)
+  tab = open_printed(:coronation, coronation_winner())
+  before = saved_text(tab)
+  for (from, to) in [("Lord Huff", "Marriage 1"), ("Marriage 1", "Lord Huff")] {
+    carry(tab, from, to)
+    tab.press("escape")
+    expect tab.count(css(".carried, .aimed-at")) == 0
+    tab.pointer_up()
+    expect saved_text(tab) == before and inked(tab) == 12
+  }
+
+  tab.drag("Lord Huff", "Marriage 1")
+  expect seats(tab).starts_with("Huff Crumb")
 }
