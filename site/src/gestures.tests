@@ -25,7 +25,6 @@ fn Spot.target(self) -> Text {
 }
 
 fn Gesture.begin(self, tab: BrowserTab, hand: Hand) {
-  move_to = @route.map(spot => (spot.target(), 12.0))
   match hand {
     :mouse => {
       tab.point_at(@from.target(), 12, 12)
@@ -35,8 +34,14 @@ fn Gesture.begin(self, tab: BrowserTab, hand: Hand) {
   }
 
   wait(@rest)
-  for (target, y) in [(@from.target(), 12.0 + @slip)] + move_to {
-    if hand == :mouse { tab.point_at(target, 12, y) } else { tab.finger_move(target, 12, y) }
+}
+
+fn Gesture.move(self, tab: BrowserTab, hand: Hand) {
+  for (spot, y) in [(@from, 12.0 + @slip)] + @route.map(it => (it, 12.0)) {
+    match hand {
+      :mouse => tab.point_at(spot.target(), 12, y)
+      :finger => tab.finger_move(spot.target(), 12, y)
+    }
   }
 }
 
@@ -107,6 +112,7 @@ test "a press or a drag makes just the change that it should, and one Undo takes
     expected = gesture.outcome(before.sheet.plan, highlighted(tab).first())
     show_the_middle(tab)
     gesture.begin(tab, hand)
+    gesture.move(tab, hand)
     let_go(tab, hand)
     expect saved_shelf(tab).folio(book.name).sheet.plan == expected
     if gesture is Gesture { from: :seat(marriage), route: [], .. } and gesture.rest > 0ms {
@@ -116,5 +122,25 @@ test "a press or a drag makes just the change that it should, and one Undo takes
     if expected != before.sheet.plan { tab.click("Undo") }
     expect saved_shelf(tab).folio(book.name) == before and tab.is_disabled("Undo")
     expect tab.count(css(".carried, .aimed-at")) == 0
+  }
+}
+
+test "Escape calls off any press or drag, before it moves or after" {
+  set_time_limit(300s)
+  (book, hand) = each((Book.coronation, Hand.mouse), (Book.exile, Hand.finger))
+  var rng = random.new(Int(hand))
+  tab = open_tall(book)
+  before = saved_shelf(tab)
+  tab.click("Marriage 4")
+  for gesture in draw_gestures(edit rng, book) {
+    is_early = rng.below(3) == 0
+    show_the_middle(tab)
+    gesture.begin(tab, hand)
+    if is_early { tab.press("escape") }
+    gesture.move(tab, hand)
+    if not is_early { tab.press("escape") }
+    expect tab.count(css(".carried, .aimed-at")) == 0
+    let_go(tab, hand)
+    expect saved_shelf(tab) == before and highlighted(tab) == [4] and tab.is_disabled("Undo")
   }
 }
