@@ -40,8 +40,16 @@ pub fn begin(suitor: Suitor, event: PointerEvent, seat: Marriage? = none) {
   if @drag.begin(suitor, event.handle) { @gripped = Grip { suitor, seat, down: event } }
 }
 
-// These are heard before any control hears them, since the page may move under the pointer.
+// Letting go then changes nothing, wherever that is.
+pub fn call_off() {
+  if @gripped is none { return }
+  @drag.stop()
+  let_go()
+}
+
+// These are heard for the whole window, since any control may have the focus or be under the pointer.
 pub fn listen() {
+  window.on_keydown(event => if event.key == "Escape" { call_off() }, capture: true)
   window.on_pointerdown(_ => start_afresh(), capture: true)
   window.on_click(event => hear_click(event), capture: true)
   window.on_pointercancel(_ => if edit @gripped is some(grip) { grip.is_scrolling = true })
