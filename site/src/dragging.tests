@@ -1,7 +1,7 @@
 import test_tabs { BrowserTab, css, open_blank_tab, open_tab, wait }
 import ./playing {
-  forebears, highlighted, inked, open_arranged, open_phone, open_printed, print_at_once, saved_text,
-  seats, speech, spouses,
+  choose, forebears, highlighted, inked, open_arranged, open_phone, open_printed, print_at_once,
+  saved_text, seats, speech, spouses,
 }
 import ./rules/sample_plans { coronation_winner, exile_winner }
 
@@ -186,4 +186,25 @@ test "after Escape, letting go changes nothing, and the next drag works" {
 
   tab.drag("Lord Huff", "Marriage 1")
   expect seats(tab).starts_with("Huff Crumb")
+}
+
+test "opening another chronicle calls off a drag, and costs neither chronicle its sheet" {
+  set_time_limit(120s)
+  tab = open_printed(:exile, exile_winner())
+  tab.resize(1280, 1200)
+  choose(tab, ["The Coronation", "Lord Huff"])
+  exile = css("[role=tab]", showing: "The Exile")
+  carry(tab, "Marriage 1", "Marriage 2")
+  expect tab.count(css(".carried")) == 1
+  tab.press_in(exile, "enter")
+  tab.point_at(each("Marriage 1", css("#generation-1")), 30, 30)
+  tab.pointer_up()
+  for _ in 0..2 {
+    expect seats(tab) == "Lark Mallow Bunting Nettle Crumb Dimsey Fopp Cousin Pippin Cousin Quince"
+    expect inked(tab) == 12
+    tab.click("The Coronation")
+    expect seats(tab) == "Huff - - - - - - - - - -"
+    tab.click(exile)
+    tab.reload()
+  }
 }
