@@ -144,3 +144,22 @@ test "Escape calls off any press or drag, before it moves or after" {
     expect saved_shelf(tab) == before and highlighted(tab) == [4] and tab.is_disabled("Undo")
   }
 }
+
+test "so does opening another chronicle, even if the first is opened again" {
+  set_time_limit(300s)
+  (book, hand) = each((Book.exile, Hand.mouse), (Book.coronation, Hand.finger))
+  var rng = random.new(Int(hand))
+  tab = open_tall(book)
+  before = saved_shelf(tab).folios
+  spine = css("[role=tab]", showing: book.chronicle().title)
+  for gesture in draw_gestures(edit rng, book) {
+    show_the_middle(tab)
+    gesture.begin(tab, hand)
+    gesture.move(tab, hand)
+    tab.press_in("The Lean Years", "enter")
+    if rng.below(3) == 0 { tab.press_in(spine, "enter") }
+    let_go(tab, hand)
+    expect saved_shelf(tab).folios == before and tab.count(css(".carried, .aimed-at")) == 0
+    tab.click(spine)
+  }
+}

@@ -45,6 +45,9 @@ pub fn Shelf.folio(self, name: Str) -> Folio {
 
 // `seen` is the sheet that the player was looking at. Returns false if another tab has changed it.
 pub fn Shelf.file(edit self, name: Str, seen: Sheet, sheet: Sheet, puzzle: Puzzle) -> Bool {
+  // A sheet with a spouse whom its chronicle doesn't offer would be read back as damaged.
+  require sheet.plan.is_drawn_from(puzzle.court)
+
   // Work that the player hasn't seen is never written over.
   claim result == ((old @folio(name)).sheet == seen)
   claim if result { @folio(name).sheet == sheet } else { identical(self, old self) }

@@ -47,7 +47,8 @@ pub fn call_off() {
   let_go()
 }
 
-// These are heard for the whole window, since any control may have the focus or be under the pointer.
+// These are heard for the whole window, since any control may have the focus or be under the
+// pointer.
 pub fn listen() {
   window.on_keydown(event => if event.key == "Escape" { call_off() }, capture: true)
   window.on_pointerdown(_ => start_afresh(), capture: true)

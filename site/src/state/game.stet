@@ -90,6 +90,8 @@ fn change(make_change: fn(edit Sheet)) {
 fn save(sheet: Sheet) {
   opened = @book
   seen = copy @attempt
+
+  // allow(slow-guard): it looks at eleven marriages, once for each move.
   is_filed = @saved.change(it => it.file(opened.name, seen, sheet, opened.chronicle().puzzle))
   if is_filed { @expected = sheet }
 }
