@@ -5,6 +5,7 @@ import ../rules/plan { Generation, Marriage, Plan }
 import ../rules/plates { Birth }
 import ../rules/solver { advise }
 import ../rules/words
+import ./carrying
 import ./game
 import ./press
 import ./scrolling
@@ -115,6 +116,7 @@ pub fn start_over() {
 
 pub fn open(book: Book) {
   if book == game.book { return }
+  carrying.call_off()
   put_everything_down()
   game.open(book)
 }
