@@ -122,3 +122,26 @@ test "a forebear who's too near costs The Exile its sheet, and nobody a star" {
   turn_to(tab, :coronation)
   expect noses(tab) == "NssNNssNsNsN" and tab.texts(css(".seal")) == ["★", "★"]
 }
+
+test "a misspelled name costs The Coronation its sheet, earns no star, and is told of" {
+  set_time_limit(120s)
+  tab = playing.open_printed(:exile, sample_plans.exile_winner())
+  exile = saved_shelf(tab).folio("exile")
+  tab.click("The Coronation")
+  for (heir, sound, damaged) in [
+    ("Younger", `"gannet","successor"`, `"gannet","succesxor"`),
+    ("Elder", `"coronation":`, `"coronatixn":`),
+  ] {
+    arrange_the_coronation(tab)
+    tab.click("{heir} is heir 12")
+    print_at_once(tab)
+    expect tab.count(css(".seal")) == if heir == "Elder" { 2 } else { 1 }
+    tab.store(:local, "shelf", saved_text(tab).replace(sound, damaged))
+    tab.reload()
+    expect spouses(tab).is_empty() and speech(tab).contains("sheet couldn't be read")
+    expect tab.texts(css(".seal")) == ["★"]
+    turn_to(tab, :exile)
+    expect saved_shelf(tab).folio("exile") == exile and playing.inked(tab) == 12
+    turn_to(tab, :coronation)
+  }
+}
