@@ -1,4 +1,6 @@
-import ./sample_plans { coronation_winner }
+import ./plates { Birth }
+import ./people { Dowry }
+import ./sample_plans { coronation_winner, drawn_from, exile_winner }
 
 const names: List<Text> = ["first", "second", "third", "unplayed"]
 
@@ -102,4 +104,91 @@ test "damage that takes the start or the end of a folio with it stays in that fo
   )
   shelf.folios[name] = Folio { best: shelf.folio(name).best, is_sheet_lost: true }
   expect read_shelf(text.replace(sound, damaged), names) == shelf
+}
+
+// It has every name that a save can: a cousin's forebear, an empty marriage, and a lost sheet.
+fn varied_shelf() -> Shelf {
+  var shelf = sample_shelf(), plan = exile_winner(), sheet = Sheet()
+  plan.dismiss(11)
+  sheet.revise(plan)
+  shelf.folios["second"] = Folio { sheet, best: :flawless }
+  shelf.folios["third"] = Folio { best: :fulfilled, is_sheet_lost: true }
+  shelf
+}
+
+fn without_honor(word: Str, best: Honor) -> Honor {
+  if word == "best" or word == best.name { :unearned } else { best }
+}
+
+test "any misspelled name costs just the sheet that it belongs to, and never in silence" {
+  set_time_limit(120s)
+  shelf = varied_shelf()
+  junk = each("", "x", "xx", "\"", "\\", "\{", "}}", ",", ":")
+
+  // A save that's an older version's, or is no longer JSON, is read in another way.
+  text = json.encode(shelf)
+    .replace(`,"is_sheet_lost":false`, each(`,"is_sheet_lost":false`, ""))
+    .replace(`"folios":`, each(`"folios":`, `"folios"`))
+  var start = 0, owner: Text? = none
+  for i, word in text.split('"').list() {
+    (from, to) = (start, start + word.size)
+    start = to + 1
+    if i % 2 == 0 { continue }
+    var expected = copy shelf
+    if names.has(word) and text[to..].starts_with(`":`) {
+      owner = word
+      for name in [word, "unplayed"] { expected.folios[name] = Folio { is_sheet_lost: true } }
+    } else if owner is some(name) {
+      best = without_honor(word, shelf.folio(name).best)
+      expected.folios[name] = Folio { best, is_sheet_lost: true }
+    }
+
+    for at in [from, to - 1] {
+      found = read_shelf("{text[..at]}{junk}{text[at + 1..]}", names) else panic("all is lost")
+      for name in names { expect found.folio(name) == expected.folio(name) }
+    }
+  }
+}
+
+test "two entries under one name both count as damaged, since there's no telling which is its own" {
+  shelf = sample_shelf()
+  text = json.encode(shelf).replace(`"second":`, each(`"first":`, `"third":`))
+  found = read_shelf(text, names) else panic("all is lost")
+  for name in names {
+    is_whole = text.split_text(label(name)).list().size == 2
+    expect found.folio(name)
+      == if is_whole { shelf.folio(name) } else { Folio { is_sheet_lost: true } }
+  }
+}
+
+test "a member that's gone from a sheet or an entry isn't taken for its default" {
+  (gone, best) = each(
+    (`,"successor":"younger"`, Honor.fulfilled),
+    (`,"best":"fulfilled"`, Honor.unearned),
+    (`,"best":"fulfilled","is_sheet_lost":false`, Honor.unearned),
+  )
+  found = read_shelf(json.encode(sample_shelf()).replace(gone, ""), names)
+  expect found?.folio("first") == Folio { best, is_sheet_lost: true }
+}
+
+test "any sheet is read back as it was saved, in an older form or any order too" (
+  ranks: [u8; 12],
+  successors: [Birth; 11],
+  empty: [Bool; 11],
+  best: Honor,
+  has_cousins: Bool,
+) {
+  var plan = drawn_from(Court { dowries: [Dowry.neither; 12], has_cousins }, ranks, successors)
+  for marriage in 1..=11 {
+    if empty[marriage - 1] { plan.dismiss(marriage) }
+  }
+
+  var shelf = sample_shelf(), sheet = Sheet()
+  sheet.revise(plan)
+  sheet.pull()
+  shelf.folios["second"] = Folio { sheet, best }
+  text = json.encode(shelf)
+  for form in [text, text.replace(`,"is_sheet_lost":false`, ""), json.normalize(text)] {
+    expect read_shelf(form, names) == shelf
+  }
 }
