@@ -22,6 +22,7 @@ test "a sound save is read back whole, even a chronicle that this version lacks"
   is_sheet_lost: Bool,
 ) {
   var shelf = sample_shelf()
+  shelf.folios["unplayed"] = Folio {}
   shelf.folios[name] = Folio { best, is_sheet_lost }
   expect read_shelf(json.encode(shelf), names) == shelf
   expect read_shelf(json.pretty(json.encode(shelf)), names) == shelf
@@ -79,11 +80,11 @@ test "a save that's cut short keeps each whole sheet, and loses no other in sile
   }
 }
 
-test "a sheet outlasts its honor, and one that's missing counts as lost" {
+test "a sheet counts as lost if it's missing, or its honor is misspelled" {
   shelf = sample_shelf()
   text = json.encode(shelf)
   expect read_shelf(text.replace("flawless", "famous"), names)?.folio("third")
-    == Folio { sheet: shelf.folio("third").sheet }
+    == Folio { is_sheet_lost: true }
   part = json.parse(text).at("folios").at("first").json()
   gutted = text.replace(part, each("null", "7", `{}`))
   expect read_shelf(gutted, names)?.folio("first") == Folio { is_sheet_lost: true }
@@ -190,5 +191,21 @@ test "any sheet is read back as it was saved, in an older form or any order too"
   text = json.encode(shelf)
   for form in [text, text.replace(`,"is_sheet_lost":false`, ""), json.normalize(text)] {
     expect read_shelf(form, names) == shelf
+  }
+}
+
+test "no wrong byte anywhere in the save changes a sheet or an honor in silence" {
+  set_time_limit(120s)
+  shelf = sample_shelf()
+  (text, junk) = (json.encode(shelf), each("x", " ", "\"", "\{", "}", ",", ":"))
+  for at in 0..text.size {
+    // A space for a digit of 12 leaves 1 or 2 in ink, which the page could have written.
+    if junk == " " and text[at].is_digit() and text[at - 1..at + 2].contains("12") { continue }
+    found = read_shelf("{text[..at]}{junk}{text[at + 1..]}", names) else panic("all is lost")
+    for name, folio in shelf.folios {
+      expect found.folio(name) == folio or found.folio(name).is_sheet_lost
+    }
+
+    expect shelf.folios.count((name, folio) => found.folio(name) != folio) <= 1
   }
 }

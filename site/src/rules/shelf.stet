@@ -13,6 +13,7 @@ claim Int(Honor.unearned) < Int(Honor.fulfilled) < Int(Honor.flawless)
 // `is_sheet_lost` says that the sheet is a fresh one, in place of one that couldn't be read. That's
 // saved until the chronicle's next move, since the player may not open it for a while.
 pub data Folio { sheet: Sheet = Sheet(), best: Honor = :unearned, is_sheet_lost: Bool = false }
+pub Folio is Json
 
 // Chronicles are filed by name, so that more can be added in any order.
 pub data Shelf { last_opened: Text = "", folios: Map<Text, Folio> = Map() }
