@@ -13,6 +13,7 @@ import ./state/carrying
 import ./state/game
 import ./state/planning
 import ./state/press
+import ./state/scrolling
 import ./state/speaker { Speaker, WebAudio }
 import ./state/topic
 import ./tree/tree { Tree }
@@ -47,7 +48,7 @@ view Page() {
     on.keydown={press_key(event)}
     on.touchmove={if carrying.held is not none { event.prevent_default() }}
   >
-    <main>
+    <main style.min-height="{scrolling.least_height}px">
       <Masthead/>
       <tabs.Panel id="chronicles" class="chronicle">
         <Timeline/>

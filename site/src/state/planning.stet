@@ -51,20 +51,24 @@ fn refuse(cousin: Suitor) {
 }
 
 pub fn dismiss(marriage: Marriage) {
+  scrolling.keep_in_place(marriage)
   change(plan => plan.dismiss(marriage))
   @picked = marriage
   Window.focus("seat-{marriage}")
 }
 
 pub fn choose_successor(marriage: Marriage, birth: Birth) {
+  scrolling.keep_in_place(marriage + 1)
   change(plan => plan.choose_successor(marriage, birth))
 }
 
 pub fn choose_forebear(marriage: Marriage, forebear: Generation) {
+  scrolling.keep_in_place(marriage)
   change(plan => plan.choose_forebear(marriage, forebear))
 }
 
 pub fn close_up(marriage: Marriage) {
+  scrolling.keep_in_place(marriage)
   if game.arranged.lifted_too_high(marriage) is some(cousin) {
     refuse(cousin)
     return
@@ -77,6 +81,7 @@ pub fn close_up(marriage: Marriage) {
 }
 
 pub fn make_room(marriage: Marriage) {
+  scrolling.keep_in_place(marriage)
   before = copy game.arranged
   put_everything_down()
   change(plan => plan.make_room(marriage))
