@@ -1,5 +1,6 @@
 // What the player needs to see isn't behind a bar, or off the screen.
 import test_tabs { css, open_tab, wait }
+import ./playing { choose_forebear, marry_off_the_exile, open_exile, print_at_once }
 
 with test_tabs
 
@@ -70,4 +71,16 @@ test "all eight chronicles are in sight on a phone, and big enough for a finger"
       expect spine.width >= 44 and spine.height >= 44
     }
   }
+}
+
+test "a chronicle can be won in the smallest windows that README.md gives" {
+  set_time_limit(120s)
+  (width, height) = each((320, 480), (568, 320))
+  tab = open_exile()
+  tab.resize(width, height)
+  tab.set_reduced_motion(true)
+  marry_off_the_exile(tab)
+  choose_forebear(tab, "Lady Cousin", "the elder of IV")
+  print_at_once(tab)
+  expect tab.texts(css(".seal")) == ["★"] and not tab.overflows_horizontally(css("html"))
 }
