@@ -1,5 +1,7 @@
 # Reviews
 
+The bugs in both reviews below have been fixed, and README.md has the owner's answers to their questions.
+
 ## 2027-01-08, after closing up and making room
 
 I found no bug in inheritance, tracing, hints, ink or Undo, or in what closing up and making room do to a plan. There are two small bugs elsewhere.
