@@ -1,14 +1,11 @@
-import test_tabs { css, open_blank_tab, open_tab, wait }
-import ./playing { noses }
+import test_tabs { css, open_tab, wait }
+import ./playing { noses, open_phone }
 
 with test_tabs
 
 test "on a phone, the page fits and can be played by touch" {
   set_time_limit(120s)
-  tab = open_blank_tab()
-  tab.resize(390, 800)
-  tab.add_touch_screen()
-  tab.visit("/")
+  tab = open_phone(is_motion_reduced: false)
   tab.tap("Lady Rue")
   tab.tap("Pull the lever")
   wait(3s)

@@ -1,8 +1,8 @@
 // Marrying cousins, and choosing their forebears.
-import test_tabs { BrowserTab, css, open_blank_tab, open_tab, role, wait }
+import test_tabs { BrowserTab, css, open_tab, role, wait }
 import ./playing {
   choose, choose_forebear, forebears, marry_off_the_exile, noses, open_arranged, open_exile,
-  open_printed, plates, print_at_once, saved_text, speech, spouses,
+  open_phone, open_printed, plates, print_at_once, saved_text, speech, spouses,
 }
 import ./rules/sample_plans { exile_winner }
 
@@ -154,11 +154,7 @@ test "each forebear on offer has the plate that would come home, for a screen re
 
 test "a forebear is chosen by a finger, on a phone" {
   set_time_limit(120s)
-  tab = open_blank_tab()
-  tab.resize(390, 800)
-  tab.add_touch_screen()
-  tab.set_reduced_motion(true)
-  tab.visit("/")
+  tab = open_phone()
   for control in ["The Exile", "Marriage 11", "Lord Cousin", "Lord Cousin's forebear"] {
     tab.tap(control)
   }

@@ -1,6 +1,6 @@
-import test_tabs { BrowserTab, css, open_blank_tab, open_tab, wait }
+import test_tabs { BrowserTab, css, open_tab, wait }
 import ./playing {
-  choose, forebears, highlighted, inked, open_arranged, open_phone, open_printed, print_at_once,
+  arranged_save, choose, forebears, highlighted, inked, open_phone, open_printed, print_at_once,
   saved_text, seats, speech, spouses,
 }
 import ./rules/sample_plans { coronation_winner, exile_winner }
@@ -76,10 +76,7 @@ test "a suitor who's dropped on the timeline doesn't marry into the row behind i
 
 test "a finger that rests on a suitor drags it, and doesn't scroll the sheet" {
   set_time_limit(120s)
-  tab = open_blank_tab()
-  tab.resize(390, 800)
-  tab.add_touch_screen()
-  tab.visit("/")
+  tab = open_phone(is_motion_reduced: false)
   tab.tap("Go to generation 2")
   wait(1s)
   seat = tab.bounding_box("Marriage 2")
@@ -98,8 +95,7 @@ test "a finger that rests on a suitor drags it, and doesn't scroll the sheet" {
 
 test "a slow tap on a cousin's card leaves her forebear alone" {
   set_time_limit(120s)
-  open_arranged(:exile, exile_winner()).close()
-  tab = open_phone()
+  tab = open_phone(arranged_save(:exile, exile_winner()))
   rest_a_finger(tab, "Lady Cousin", 350ms)
   expect speech(tab).starts_with("Every heir is married.")
     and forebears(tab)[0] == "the elder of IV"
@@ -164,8 +160,7 @@ test "a finger that sweeps off a card at once scrolls the sheet, and marries nob
 
 test "a slow tap on a spouse moves nobody, even if the press scrolls the sheet under the finger" {
   set_time_limit(120s)
-  open_arranged(:coronation, coronation_winner()).close()
-  tab = open_phone()
+  tab = open_phone(arranged_save(:coronation, coronation_winner()))
   tab.tap("Pull the lever")
   before = saved_text(tab)
   rest_a_finger(tab, "Marriage 2", 4s)

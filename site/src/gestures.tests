@@ -1,9 +1,9 @@
 // Tries each way to press or drag, with drawn suitors and marriages, and compares the sheet after
 // each one with a plain model of README.md's rules.
 import random
-import test_tabs { BrowserTab, css, open_blank_tab, wait }
+import test_tabs { BrowserTab, css, wait }
 import ./chronicles/library { Book }
-import ./playing { highlighted, open_printed, saved_shelf }
+import ./playing { highlighted, open_phone, printed_save, saved_shelf }
 import ./rules/people { Suitor }
 import ./rules/plan { Marriage, Plan }
 import ./rules/sample_plans { coronation_winner, exile_winner }
@@ -88,13 +88,8 @@ fn draw_gestures(edit rng: random.Rng, book: Book) -> List<Gesture> {
 }
 
 fn open_tall(book: Book) -> BrowserTab {
-  open_printed(book, if book == :exile { exile_winner() } else { coronation_winner() }).close()
-  tab = open_blank_tab()
-  tab.resize(420, 2000)
-  tab.add_touch_screen()
-  tab.set_reduced_motion(true)
-  tab.visit("/")
-  tab
+  plan = if book == :exile { exile_winner() } else { coronation_winner() }
+  open_phone(printed_save(book, plan), width: 420, height: 2000)
 }
 
 fn show_the_middle(tab: BrowserTab) {

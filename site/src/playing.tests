@@ -13,17 +13,36 @@ pub fn open_saved(text: Str) -> BrowserTab {
   tab
 }
 
-pub fn open_sheet(book: Book, sheet: Sheet) -> BrowserTab {
-  var shelf = Shelf { last_opened: book.name }
+// The text of a save in which this chronicle is open, and has this plan in pencil.
+pub fn arranged_save(book: Book, plan: Plan) -> Text { save_of(book, plan, is_printed: false) }
+
+pub fn printed_save(book: Book, plan: Plan) -> Text { save_of(book, plan, is_printed: true) }
+
+fn save_of(book: Book, plan: Plan, is_printed: Bool) -> Text {
+  var shelf = Shelf { last_opened: book.name }, sheet = Sheet()
+  sheet.revise(plan)
+  if is_printed { sheet.pull() }
   expect shelf.file(book.name, Sheet(), sheet, book.chronicle().puzzle)
-  open_saved(json.encode(shelf))
+  json.encode(shelf)
 }
 
-pub fn open_phone() -> BrowserTab {
+pub fn open_arranged(book: Book, plan: Plan) -> BrowserTab { open_saved(arranged_save(book, plan)) }
+
+pub fn open_printed(book: Book, plan: Plan) -> BrowserTab { open_saved(printed_save(book, plan)) }
+
+// A touch screen has to be added before the page loads. With reduced motion, the page scrolls at
+// once, so that there's nothing to wait for.
+pub fn open_phone(
+  save: Text? = none,
+  width: Int = 390,
+  height: Int = 800,
+  is_motion_reduced: Bool = true,
+) -> BrowserTab {
   tab = open_blank_tab()
-  tab.resize(390, 800)
+  tab.resize(width, height)
   tab.add_touch_screen()
-  tab.set_reduced_motion(true)
+  tab.set_reduced_motion(is_motion_reduced)
+  tab.store(:local, "shelf", save)
   tab.visit("/")
   tab
 }
@@ -94,20 +113,6 @@ pub fn marry_off_the_exile(tab: BrowserTab) {
   ])
   choose(tab, ["Lord Fopp", "Lady Cousin", "Lady Pippin", "Lord Cousin", "Lady Quince"])
   for generation in [4, 9, 10, 12] { tab.click("Younger is heir {generation}") }
-}
-
-// Opens a sheet that has this plan in pencil.
-pub fn open_arranged(book: Book, plan: Plan) -> BrowserTab {
-  var sheet = Sheet()
-  sheet.revise(plan)
-  open_sheet(book, sheet)
-}
-
-pub fn open_printed(book: Book, plan: Plan) -> BrowserTab {
-  var sheet = Sheet()
-  sheet.revise(plan)
-  sheet.pull()
-  open_sheet(book, sheet)
 }
 
 pub fn choose_forebear(tab: BrowserTab, cousin: Str, forebear: Str) {

@@ -1,18 +1,9 @@
 // The roads from forebears to cousins, as they're laid out in a real browser.
 import test_tabs { BrowserTab, css, wait }
-import ./playing { open_arranged, open_printed, print_at_once }
+import ./playing { open_arranged, open_printed, print_at_once, rows_with }
 import ./rules/sample_plans { exile_winner }
 
 with test_tabs
-
-fn rows_with(tab: BrowserTab, selector: Str) -> List<Int> {
-  var found = List<Int>()
-  for generation in 1..=12 {
-    if tab.count(css("#generation-{generation} {selector}")) > 0 { found.push(generation) }
-  }
-
-  found
-}
 
 test "a road is in pencil until its forebear is printed, and a trail lights just its own" {
   set_time_limit(120s)

@@ -3,10 +3,9 @@
 import random
 import test_tabs { BrowserTab, css }
 import ./chronicles/coronation
-import ./playing { open_sheet, saved_shelf }
+import ./playing { open_arranged, saved_shelf }
 import ./rules/plan { Plan }
 import ./rules/sample_plans { coronation_winner }
-import ./rules/sheet { Sheet }
 import ./rules/shelf { Honor }
 
 with test_tabs
@@ -95,9 +94,8 @@ fn play(tab: BrowserTab, move: Move) {
 }
 
 fn compare_with_model(moves: [Move]) {
-  var model = Model { plan: coronation_winner() }, start = Sheet()
-  start.revise(model.plan)
-  tab = open_sheet(:coronation, start)
+  var model = Model { plan: coronation_winner() }
+  tab = open_arranged(:coronation, model.plan)
   for move in moves {
     play(tab, move)
     folio = saved_shelf(tab).folio("coronation")

@@ -2,8 +2,8 @@
 import test_tabs { BrowserTab, css, open_tab, wait }
 import ./chronicles/library { Book }
 import ./playing {
-  choose, forebears, highlighted, inked, open_phone, open_printed, plates, print_at_once, rows_with,
-  saved_shelf, saved_text, seats, speech,
+  choose, forebears, highlighted, inked, open_phone, open_printed, plates, print_at_once,
+  printed_save, rows_with, saved_shelf, saved_text, seats, speech,
 }
 import ./rules/plan { Plan }
 import ./rules/sample_plans { exile_winner, late_nose }
@@ -44,8 +44,7 @@ test "making room moves the marriages down, and one Undo puts back the plan and 
 
 test "room is made by a finger on a phone, and each forebear moves with the parents" {
   set_time_limit(120s)
-  open_printed(:exile, exile_winner()).close()
-  tab = open_phone()
+  tab = open_phone(printed_save(:exile, exile_winner()))
   tab.tap("Make room in generation 3")
   expect seats(tab) == "Lark Mallow - Bunting Nettle Crumb Dimsey Fopp Cousin Pippin Cousin"
   expect tab.texts(css(".descent b")) == ["Lady Cousin's forebear", "Lord Cousin's forebear"]
@@ -194,8 +193,7 @@ test "the controls cover no face, plate or word, and are big enough to press" {
 
 test "on a phone, each control shows its own generation and takes a finger" {
   set_time_limit(120s)
-  open_printed(:exile, exile_winner()).close()
-  tab = open_phone()
+  tab = open_phone(printed_save(:exile, exile_winner()))
   expect tab.texts(css("#generation-9 .shift small")) == ["marriage IX", "in IX"]
   tab.tap("Close up generation 9")
   expect speech(tab).ends_with("Lord Cousin's new forebear is the younger of VII.")

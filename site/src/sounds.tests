@@ -1,7 +1,6 @@
 import test_tabs { BrowserTab, becomes_true, css, wait }
-import ./playing { open_sheet }
+import ./playing { open_arranged }
 import ./rules/sample_plans { coronation_winner }
-import ./rules/sheet { Sheet }
 import ./state/speaker { Note, Speaker }
 
 with test_tabs, Speaker = FakeSpeaker {}
@@ -28,10 +27,9 @@ fn tunes() -> List<Text> { Speaker.play.calls.map(call => name_of(call.args.note
 
 // Lord Huff's pink makes VII a disaster, between two triumphs.
 fn open_mixed_fortunes() -> BrowserTab {
-  var plan = coronation_winner(), sheet = Sheet()
+  var plan = coronation_winner()
   plan.marry(6, :huff)
-  sheet.revise(plan)
-  open_sheet(:coronation, sheet)
+  open_arranged(:coronation, plan)
 }
 
 test "a triumph gets the fanfare, and a disaster the lament, as each is printed" {
