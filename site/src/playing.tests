@@ -3,6 +3,7 @@ import json
 import test_tabs { BrowserTab, css, open_blank_tab, open_tab, role }
 import ./chronicles/library { Book }
 import ./rules/plan { Plan }
+import ./rules/sample_plans { coronation_winner, exile_winner }
 import ./rules/sheet { Sheet }
 import ./rules/shelf { Shelf }
 
@@ -90,29 +91,26 @@ pub fn ink_of(tab: BrowserTab, selector: Str) -> Text {
     .join("+")
 }
 
-// A solution to the first chronicle, worked out by hand. The blue goes to the younger child two
-// generations after each lord marries in.
-pub fn arrange_the_coronation(tab: BrowserTab) {
-  choose(tab, [
-    "Lady Nettle", "Lord Crumb", "Lady Lark", "Lady Mallow", "Lord Dimsey", "Lord Bunting",
-  ])
-  choose(tab, ["Lady Pippin", "Lady Quince", "Lord Fopp", "Lady Rue", "Lord Gannet"])
-  for generation in [4, 7, 8, 11] { tab.click("Younger is heir {generation}") }
+// Presses a full plan's suitors and heirs on an empty sheet. It chooses no forebear.
+fn enter(tab: BrowserTab, plan: Plan) {
+  for marriage in 1..=11 {
+    tab.click(plan.spouse(marriage)?.title() else panic("the plan is full"))
+  }
+
+  for marriage in 1..=11 {
+    if plan.successor(marriage) == :younger { tab.click("Younger is heir {marriage + 1}") }
+  }
 }
+
+pub fn arrange_the_coronation(tab: BrowserTab) { enter(tab, coronation_winner()) }
+
+// It doesn't win yet, since Lady Cousin still has the nearest forebear.
+pub fn marry_off_the_exile(tab: BrowserTab) { enter(tab, exile_winner()) }
 
 pub fn open_exile() -> BrowserTab {
   tab = open_tab("/")
   tab.click("The Exile")
   tab
-}
-
-// Plan X of the ticket, except that each cousin has the nearest forebear.
-pub fn marry_off_the_exile(tab: BrowserTab) {
-  choose(tab, [
-    "Lady Lark", "Lady Mallow", "Lord Bunting", "Lady Nettle", "Lord Crumb", "Lord Dimsey",
-  ])
-  choose(tab, ["Lord Fopp", "Lady Cousin", "Lady Pippin", "Lord Cousin", "Lady Quince"])
-  for generation in [4, 9, 10, 12] { tab.click("Younger is heir {generation}") }
 }
 
 pub fn choose_forebear(tab: BrowserTab, cousin: Str, forebear: Str) {

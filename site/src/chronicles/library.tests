@@ -211,7 +211,7 @@ test "the prefaces tell the truth about what's in short supply" {
   expect supply(:revolution, :blank) < bans(:revolution)
 }
 
-test "The Exile is the one in the ticket" {
+test "The Exile's suitors bring only pink, and it bans the Nose from V to VIII" {
   expect supply(:exile, :pink) == 20 and supply(:exile, :blank) == 0
   expect Book.exile.chronicle().puzzle.crises.map(it => (it.generation, it.need)) == [
     (3, :nose), (5, :no_nose), (6, :no_nose), (7, :no_nose), (8, :no_nose), (9, :nose_on(:younger)),

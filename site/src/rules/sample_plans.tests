@@ -1,5 +1,5 @@
 import ./people { Court, Dowry, Suitor }
-import ./plan { Plan }
+import ./plan { Generation, Plan }
 import ./plates { Birth }
 
 // A full plan with no cousins, made from generated values.
@@ -36,36 +36,38 @@ pub fn following_the_blue(take plan: Plan) -> Plan {
   plan
 }
 
-// The plan that `playing.arrange_the_coronation` enters.
-pub fn coronation_winner() -> Plan {
-  spouses: List<Suitor> = [
-    :nettle, :crumb, :lark, :mallow, :dimsey, :bunting, :pippin, :quince, :fopp, :rue, :gannet,
-  ]
+// `younger_in` has the generations whose heir is the younger. A cousin has the nearest forebear.
+fn plan_of(spouses: [Suitor], younger_in: [Generation]) -> Plan {
   var plan = Plan()
   for i, spouse in spouses { plan.marry(i + 1, spouse) }
-  following_the_blue(plan)
-}
-
-// Plan L of the ticket, whose Nose comes to The Coronation's fire a generation late.
-pub fn late_nose() -> Plan {
-  spouses: List<Suitor> = [
-    :nettle, :quince, :crumb, :lark, :mallow, :dimsey, :bunting, :pippin, :rue, :fopp, :gannet,
-  ]
-  var plan = Plan()
-  for i, spouse in spouses { plan.marry(i + 1, spouse) }
-  for generation in [5, 8, 9, 12] { plan.choose_successor(generation - 1, :younger) }
+  for generation in younger_in { plan.choose_successor(generation - 1, :younger) }
   plan
 }
 
-// Plan X of the ticket, which wins The Exile.
+// README.md's example, which was worked out by hand. The blue goes to the younger child two
+// generations after each lord marries in.
+pub fn coronation_winner() -> Plan {
+  plan_of(
+    [:nettle, :crumb, :lark, :mallow, :dimsey, :bunting, :pippin, :quince, :fopp, :rue, :gannet],
+    younger_in: [4, 7, 8, 11],
+  )
+}
+
+// Its Nose comes to The Coronation's fire a generation late.
+pub fn late_nose() -> Plan {
+  plan_of(
+    [:nettle, :quince, :crumb, :lark, :mallow, :dimsey, :bunting, :pippin, :rue, :fopp, :gannet],
+    younger_in: [5, 8, 9, 12],
+  )
+}
+
+// The blue goes abroad with the elder of IV, and Lady Cousin brings it home.
 pub fn exile_winner() -> Plan {
   spouses: List<Suitor> = [
     :lark, :mallow, :bunting, :nettle, :crumb, :dimsey, :fopp, :lady_cousin, :pippin, :lord_cousin,
     :quince,
   ]
-  var plan = Plan()
-  for i, spouse in spouses { plan.marry(i + 1, spouse) }
-  for generation in [4, 9, 10, 12] { plan.choose_successor(generation - 1, :younger) }
+  var plan = plan_of(spouses, younger_in: [4, 9, 10, 12])
   plan.choose_forebear(8, 4)
   plan
 }
