@@ -145,3 +145,22 @@ test "a misspelled name costs The Coronation its sheet, earns no star, and is to
     turn_to(tab, :coronation)
   }
 }
+
+test "a saved sheet with a bigamist in it is set aside" {
+  tab = open_tab("/")
+  choose(tab, ["Lord Fopp", "Lord Huff"])
+  text = tab.stored(:local, "shelf") else panic("nothing was saved")
+  tab.store(:local, "shelf", text.replace("huff", "fopp"))
+  tab.reload()
+  tab.click("Lady Rue")
+  expect spouses(tab) == ["Lady Rue"]
+}
+
+test "a saved sheet that's printed past its marriages is set aside" {
+  tab = open_tab("/")
+  tab.click("Lord Fopp")
+  text = tab.stored(:local, "shelf") else panic("nothing was saved")
+  tab.store(:local, "shelf", text.replace(`"printed":1`, `"printed":12`))
+  tab.reload()
+  expect spouses(tab).is_empty() and noses(tab) == "N..........."
+}

@@ -1,6 +1,6 @@
 // What one tab does about another's work.
 import test_tabs { BrowserTab, open_tab, wait }
-import ./playing { choose, speech, spouses }
+import ./playing { choose, noses, speech, spouses }
 
 with test_tabs
 
@@ -102,4 +102,14 @@ test "a sleeping tab starts afresh if its save was erased, and carries on if it 
   choose(tab, ["Hint", "Hint"])
   tab.reload()
   expect spouses(tab).size == married
+}
+
+test "Undo can't erase what another tab has done, even in the middle of a run" {
+  (first, second) = (open_tab("/"), open_tab("/"))
+  choose(first, ["Lord Fopp", "Lady Rue", "Lord Huff", "Pull the lever"])
+  wait(1s)
+  second.click("Send away Lady Rue")
+  wait(10s)
+  expect spouses(first) == ["Lord Fopp", "Lord Huff"] and first.is_disabled("Undo")
+  expect noses(first) == "NN.........."
 }

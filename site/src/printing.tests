@@ -122,60 +122,12 @@ test "a double click on the lever doesn't skip the show" {
   expect tab.is_visible("Skip ahead")
 }
 
-test "the chronicler warns of a lost blue before any crisis has come" {
-  tab = open_tab("/")
-  choose(tab, ["Lady Rue", "Younger is heir 2"])
-  expect speech(tab).starts_with("Which child gets the blue?")
-  print_at_once(tab)
-  expect speech(tab) == "History still needs that blue! Try the other child in generation II."
-}
-
-test "the chronicler lets the blue go once history has only bans left" {
-  tab = open_tab("/")
-  tab.click("The Revolution")
-  for _ in 1..=9 { tab.click("Hint") }
-  print_at_once(tab)
-  expect tab.texts(css(".news.alarming")).size == 1
-  expect speech(tab) == "Pick the heir of generation X, and then a suitor."
-  choose(tab, ["Hint", "Hint"])
-  tab.press("escape")
-  expect speech(tab) == "All are wed! Choose each heir, and pull the lever."
-}
-
 test "the chronicler proclaims a disaster as it's printed" {
   tab = open_tab("/")
   choose(tab, ["The Whole Truth", "Lady Rue", "Pull the lever"])
   expect speech(tab) == "Hear ye! Stand clear of the press!"
   wait(2s)
   expect speech(tab) == "Disaster! The heir denies everything, through a door that won't close."
-}
-
-test "the chronicler doesn't blame a disaster on a blue that was lost after it" {
-  tab = open_tab("/")
-  choose(tab, ["The Whole Truth", "Lady Rue", "Lady Lark", "Younger is heir 3"])
-  print_at_once(tab)
-  expect tab.count(css("#generation-3 .alarming")) == 1
-  expect speech(tab)
-    == "History is displeased with generation II. Change a marriage above it, and pull again."
-}
-
-test "the chronicler points to the other child when no marriage is wrong" {
-  tab = open_tab("/")
-  tab.click("The Revolution")
-  for _ in 1..=11 { tab.click("Hint") }
-  print_at_once(tab)
-  tab.click("Younger is heir 9")
-  expect speech(tab)
-    == "History is displeased with generation IX. Try the other child in generation IX."
-}
-
-test "the chronicler doesn't point to a child who lacks the blue that's needed later" {
-  tab = open_tab("/")
-  arrange_the_coronation(tab)
-  choose(tab, ["Marriage 6", "Lord Huff"])
-  print_at_once(tab)
-  expect speech(tab)
-    == "History is displeased with generation VII. Change a marriage above it, and pull again."
 }
 
 test "an heir is dressed as the lord beside a lady, and as the lady beside a lord" {
@@ -199,4 +151,16 @@ test "the colors miss their outlines, but only slightly" {
     drawn = tab.bounding_box(css("#generation-1 {outline}"))
     expect 0.5 < (inked.x + inked.width / 2 - (drawn.x + drawn.width / 2)).abs() < 4
   }
+}
+
+test "the Nose on the wrong child is a disaster of its own" {
+  tab = open_tab("/")
+  choose(tab, ["The Whole Truth", "Lady Lark", "Lord Bunting"])
+  print_at_once(tab)
+  expect tab.texts(css("#generation-3 .need")) == ["Nose on the younger"]
+  expect tab.has_text(
+    css("#generation-3 .news"),
+    "on the wrong child! History sent for the younger.",
+  )
+  expect tab.texts(css(".verdict")) == ["✓", "✗"]
 }

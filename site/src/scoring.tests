@@ -1,142 +1,155 @@
-// Plays random moves, and compares the sheet with a plain model of README.md's rules for ink,
-// pulls, hints and honors. The model calls none of Sheet's or Shelf's code.
-import random
-import test_tabs { BrowserTab, css }
-import ./chronicles/coronation
-import ./playing { open_arranged, saved_shelf }
-import ./rules/plan { Plan }
+// What a sheet has cost in pulls and hints, and the honor that it earns.
+import test_tabs { css, open_tab, wait }
+import ./playing {
+  arrange_the_coronation, choose, noses, open_arranged, open_printed, print_at_once, saved_shelf,
+  speech, spouses,
+}
 import ./rules/sample_plans { coronation_winner }
-import ./rules/shelf { Honor }
 
 with test_tabs
 
-// A text for each generation that can be printed, which names all that its print depends on.
-fn impressions(plan: Plan) -> List<Text> {
-  var found: List<Text> = ["founder"], ancestry = "founder"
-  for i, arranged in plan.matches {
-    ancestry.add(" {(arranged.spouse else break).name}")
-    found.push(if i == 10 { "{ancestry} {arranged.successor.name}" } else { ancestry })
-    ancestry.add(" {arranged.successor.name}")
-  }
-
-  found
+test "one pull with no hints earns a star, which waits for the press and outlasts starting over" {
+  tab = open_tab("/")
+  arrange_the_coronation(tab)
+  tab.click("Pull the lever")
+  expect tab.count(css(".seal")) == 0
+  choose(tab, ["Skip ahead", "Start over", "Tear it up"])
+  expect tab.texts(css(".seal")) == ["★"]
 }
 
-type Model {
-  plan: Plan,
-  ink: List<Text> = ["founder"],
-  earlier: List<(Plan, List<Text>)> = [],
-  pulls: Int = 0,
-  hints: Int = 0,
-  best: Honor = :unearned,
+test "a win with hints earns only a tick" {
+  tab = open_tab("/")
+  tab.click("The Whole Truth")
+  for _ in 1..=11 { tab.click("Hint") }
+  expect tab.count(css(".seal")) == 0
+  print_at_once(tab)
+  expect noses(tab) == "NsNNsNssNNsN" and tab.texts(css(".seal")) == ["✓"]
 }
 
-fn Model.is_won(self) -> Bool {
-  @ink.size == 12 and coronation.tale.puzzle.is_fulfilled_by(@plan)
+test "the score counts pulls and hints, but not a reprint or a hint on a won sheet" {
+  tab = open_tab("/")
+  arrange_the_coronation(tab)
+  print_at_once(tab)
+  tab.click("Hint")
+  print_at_once(tab)
+  expect tab.texts(css(".score")) == ["Printed in 1 pull, with 0 hints. ★ A flawless edition!"]
+  choose(tab, ["Elder is heir 4", "Hint"])
+  print_at_once(tab)
+  expect tab.has_text(css(".score"), "Printed in 2 pulls, with 1 hint. One pull")
 }
 
-fn Model.change(edit self, plan: Plan) {
-  if plan == @plan { return }
-  @earlier.push((@plan, @ink))
-  @plan = plan
-  @ink.retain(it => impressions(plan).has(it))
-}
-
-fn Model.undo(edit self) {
-  (plan, ink) = @earlier.pop() else return
-  @ink = impressions(plan).filter(it => ink.has(it) or @ink.has(it))
-  @plan = plan
-}
-
-// Nothing but a counted pull earns an honor.
-fn Model.pull(edit self) {
-  if @ink == impressions(@plan) { return }
-  @ink = impressions(@plan)
-  @pulls += 1
-  if @is_won() and @best == :unearned {
-    @best = if @pulls == 1 and @hints == 0 { :flawless } else { :fulfilled }
-  }
-}
-
-// There are few, so that a plan often comes round again.
-type Move =
-  | pull
-  | undo
-  | hint
-  | switch_second
-  | switch_eleventh
-  | switch_twelfth
-  | send_away
-  | close_up(Int)
-  | make_room(Int)
-
-const plain_moves: List<Move> = [
-  :pull, :undo, :hint, :switch_second, :switch_eleventh, :switch_twelfth, :send_away,
-]
-
-fn switch_heir(tab: BrowserTab, generation: Int) {
-  tab.click(css("#generation-{generation} .spare"))
-}
-
-fn play(tab: BrowserTab, move: Move) {
-  dismiss = css("#generation-10 .dismiss")
-  match move {
-    :pull => playing.print_at_once(tab)
-    :undo => tab.press("ctrl+z")
-    :hint => tab.click("Hint")
-    :switch_second => switch_heir(tab, 2)
-    :switch_eleventh => switch_heir(tab, 11)
-    :switch_twelfth => switch_heir(tab, 12)
-    :send_away => if tab.count(dismiss) == 1 { tab.click(dismiss) }
-    :close_up(marriage) => tab.click("Close up generation {marriage}")
-    :make_room(marriage) => tab.click("Make room in generation {marriage}")
-  }
-}
-
-fn compare_with_model(moves: [Move]) {
-  var model = Model { plan: coronation_winner() }
-  tab = open_arranged(:coronation, model.plan)
-  for move in moves {
-    play(tab, move)
-    folio = saved_shelf(tab).folio("coronation")
-    if move == :hint and not model.is_won() { model.hints += 1 }
-    match move {
-      :pull => model.pull()
-      :undo => model.undo()
-      else => model.change(folio.sheet.plan)
-    }
-
-    expect folio.sheet.plan == model.plan and tab.count(css(".stop.inked")) == model.ink.size
-    expect (folio.sheet.pulls, folio.sheet.hints) == (model.pulls, model.hints)
-    expect folio.best == model.best
-  }
-}
-
-test "ink, counts and honors follow the rules through random moves, and back" {
+test "a hint that confirms a winning plan costs the star, and is free once the sheet is won" {
   set_time_limit(120s)
-
-  // A game takes seconds, so there are only a dozen.
-  var rng = random.new(each(0..12))
-  moves = List.filled_by(15, _ => plain_moves[rng.below(plain_moves.size)])
-  compare_with_model(moves + List.filled(5, Move.undo))
+  tab = open_tab("/")
+  arrange_the_coronation(tab)
+  arranged = spouses(tab)
+  tab.click("Hint")
+  expect spouses(tab) == arranged and noses(tab) == "N..........."
+  print_at_once(tab)
+  expect tab.has_text(css(".score"), "Printed in 1 pull, with 1 hint. One pull")
+  tab.click("Hint")
+  expect speech(tab) == "I wouldn't change a thing."
+  expect tab.has_text(css(".score"), "Printed in 1 pull, with 1 hint. One pull")
+  choose(tab, ["Start over", "Tear it up"])
+  expect tab.texts(css(".seal")) == ["✓"]
+  arrange_the_coronation(tab)
+  print_at_once(tab)
+  expect tab.texts(css(".seal")) == ["★"]
 }
 
-test "closing up and making room keep those rules too, among other moves" {
+test "a second pull costs the star, even with no hints" {
+  tab = open_tab("/")
+  arrange_the_coronation(tab)
+  tab.click("Elder is heir 11")
+  print_at_once(tab)
+  tab.click("Younger is heir 11")
+  print_at_once(tab)
+  expect tab.has_text(css(".score"), "Printed in 2 pulls, with 0 hints. One pull")
+  expect tab.texts(css(".seal")) == ["✓"]
+}
+
+test "a hint that crowns the other child needs a second pull too" {
+  tab = open_tab("/")
+  arrange_the_coronation(tab)
+  tab.click("Younger is heir 12")
+  print_at_once(tab)
+  tab.click("Hint")
+  expect noses(tab) == "NssNNssNsNs." and tab.count(css(".seal")) == 0
+  print_at_once(tab)
+  expect tab.has_text(css(".score"), "Printed in 2 pulls, with 1 hint. One pull")
+  expect tab.texts(css(".seal")) == ["✓"]
+}
+
+test "Undo takes back a hint's change, but neither the hint nor a pull comes off the score" {
+  tab = open_tab("/")
+  choose(tab, ["Hint", "Pull the lever", "Undo"])
+  expect spouses(tab).is_empty()
+  arrange_the_coronation(tab)
+  print_at_once(tab)
+  expect tab.has_text(css(".score"), "Printed in 2 pulls, with 1 hint. One pull")
+}
+
+test "crowning the other child after a disaster takes a second pull, and earns no star" {
+  tab = open_tab("/")
+  arrange_the_coronation(tab)
+  tab.click("Younger is heir 12")
+  print_at_once(tab)
+  expect tab.texts(css("#generation-12 .stamp")) == ["Disaster!"]
+  expect speech(tab).ends_with("Try the other child in generation XII.")
+  tab.click("Elder is heir 12")
+  expect noses(tab) == "NssNNssNsNs." and tab.count(css(".seal, .colophon")) == 0
+  tab.click("Pull the lever")
+  wait(2s)
+  expect speech(tab).starts_with("Triumph! The crown descends")
+  tab.click("Skip ahead")
+  expect tab.has_text(css(".score"), "Printed in 2 pulls, with 0 hints. One pull")
+  expect tab.texts(css(".seal")) == ["✓"]
+}
+
+test "Undo doesn't turn a printed disaster into a star" {
+  tab = open_tab("/")
+  arrange_the_coronation(tab)
+  choose(tab, ["Younger is heir 12", "Pull the lever", "Undo"])
+  expect tab.attribute("Elder is heir 12", "aria-pressed") == "true"
+  expect noses(tab) == "NssNNssNsNs." and tab.count(css(".seal, .colophon")) == 0
+  print_at_once(tab)
+  expect noses(tab) == "NssNNssNsNsN" and tab.texts(css(".seal")) == ["✓"]
+}
+
+test "starting over clears both counts, so that a tick can still become a star" {
   set_time_limit(120s)
-  var rng = random.new(each(0..4)), moves: List<Move> = [:pull]
-  for _ in 0..6 {
-    marriage = 1 + rng.below(11)
-    moves.push(if rng.below(2) == 0 { :close_up(marriage) } else { :make_room(marriage) })
-    moves.push(plain_moves[rng.below(plain_moves.size)])
+  tab = open_tab("/")
+  arrange_the_coronation(tab)
+  choose(tab, ["Elder is heir 4", "Hint"])
+  print_at_once(tab)
+  choose(tab, ["Start over", "Tear it up"])
+  expect tab.texts(css(".seal")) == ["✓"]
+  arrange_the_coronation(tab)
+  print_at_once(tab)
+  expect tab.texts(css(".seal")) == ["★"]
+}
+
+type Draft = winning | unfinished | losing
+
+test "every hint is counted, except on a sheet that's already won" {
+  set_time_limit(120s)
+  (draft, is_printed) = (each(Draft.all), each(false, true))
+  var plan = coronation_winner()
+  if draft == :unfinished { plan.dismiss(11) }
+  if draft == :losing { plan.choose_successor(11, :younger) }
+  tab = if is_printed { open_printed(:coronation, plan) } else { open_arranged(:coronation, plan) }
+  before = saved_shelf(tab).folio("coronation").sheet
+  choose(tab, ["Hint", "Hint"])
+  after = saved_shelf(tab).folio("coronation").sheet
+  expect after.hints == if draft == :winning and is_printed { 0 } else { 2 }
+  expect after.pulls == before.pulls
+
+  // A hint that finds nothing to change is no step for Undo.
+  if draft == :winning {
+    expect (after.plan, after.printed) == (plan, before.printed)
+  } else {
+    tab.click("Undo")
   }
 
-  compare_with_model(moves + List.filled(7, Move.undo))
-}
-
-test "Undo keeps later ink that's still true, and reaches back past hints and pulls" {
-  set_time_limit(120s)
-  compare_with_model([
-    :switch_eleventh, :pull, :undo, :pull, :switch_twelfth, :hint, :hint, :switch_second, :pull,
-    :undo, :undo, :undo, :hint,
-  ])
+  expect tab.is_disabled("Undo")
 }

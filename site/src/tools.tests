@@ -1,9 +1,5 @@
 import test_tabs { css, open_tab }
-import ./playing {
-  arrange_the_coronation, choose, noses, open_arranged, open_printed, print_at_once, saved_shelf,
-  speech, spouses,
-}
-import ./rules/sample_plans { coronation_winner }
+import ./playing { arrange_the_coronation, choose, noses, print_at_once, speech, spouses }
 
 with test_tabs
 
@@ -66,31 +62,6 @@ test "a hint fills the one gap in a winning plan with someone who wins it" {
   choose(tab, ["Send away Lady Nettle", "Hint"])
   print_at_once(tab)
   expect tab.texts(css(".verdict")) == ["✓", "✓", "✓"]
-}
-
-type Draft = winning | unfinished | losing
-
-test "every hint is counted, except on a sheet that's already won" {
-  set_time_limit(120s)
-  (draft, is_printed) = (each(Draft.all), each(false, true))
-  var plan = coronation_winner()
-  if draft == :unfinished { plan.dismiss(11) }
-  if draft == :losing { plan.choose_successor(11, :younger) }
-  tab = if is_printed { open_printed(:coronation, plan) } else { open_arranged(:coronation, plan) }
-  before = saved_shelf(tab).folio("coronation").sheet
-  choose(tab, ["Hint", "Hint"])
-  after = saved_shelf(tab).folio("coronation").sheet
-  expect after.hints == if draft == :winning and is_printed { 0 } else { 2 }
-  expect after.pulls == before.pulls
-
-  // A hint that finds nothing to change is no step for Undo.
-  if draft == :winning {
-    expect (after.plan, after.printed) == (plan, before.printed)
-  } else {
-    tab.click("Undo")
-  }
-
-  expect tab.is_disabled("Undo")
 }
 
 test "starting over asks first, and stops a press that's running" {
