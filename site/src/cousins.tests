@@ -2,7 +2,7 @@
 import test_tabs { BrowserTab, css, open_tab, role, wait }
 import ./playing {
   choose, choose_forebear, forebears, marry_off_the_exile, noses, open_arranged, open_exile,
-  open_phone, open_printed, plates, print_at_once, saved_text, speech, spouses,
+  open_phone, open_printed, plates, print_at_once, saved_plan, saved_text, speech, spouses,
 }
 import ./rules/sample_plans { exile_winner }
 
@@ -77,7 +77,7 @@ test "a hint changes only the forebear that's wrong, and says so" {
   expect tab.texts(css(".errata button")) == ["IX. The Pardon", "XII. The Jubilee"]
   tab.click("Hint")
   expect speech(tab) == "Allow me. Lady Cousin's forebear had better be the elder of IV."
-  expect playing.saved_shelf(tab).folio("exile").sheet.plan == exile_winner()
+  expect saved_plan(tab, :exile) == exile_winner()
   expect noses(tab) == "NNNsssss...."
   print_at_once(tab)
   expect tab.has_text(css(".score"), "Printed in 2 pulls, with 1 hint.")

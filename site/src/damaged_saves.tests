@@ -4,18 +4,13 @@ import test_tabs { BrowserTab, css, open_tab }
 import ./chronicles/library { Book }
 import ./playing {
   arrange_the_coronation, choose, noses, open_saved, print_at_once, saved_shelf, saved_text, speech,
-  spouses,
+  spouses, turn_to,
 }
 import ./rules/sample_plans { drawn_from }
 import ./rules/sheet { Sheet }
 import ./rules/shelf { Folio, Honor, Shelf }
 
 with test_tabs
-
-// A chronicle's label has its seal in it.
-fn turn_to(tab: BrowserTab, book: Book) {
-  tab.click(css("[role=tab]", showing: book.chronicle().title))
-}
 
 // Each chronicle has an honor, and a printed sheet that's unlike the others.
 fn full_shelf() -> Shelf {
@@ -163,4 +158,17 @@ test "a saved sheet that's printed past its marriages is set aside" {
   tab.store(:local, "shelf", text.replace(`"printed":1`, `"printed":12`))
   tab.reload()
   expect spouses(tab).is_empty() and noses(tab) == "N..........."
+}
+
+test "a save that's cut short just after a sheet keeps it, and loses its honor with no word" {
+  set_time_limit(120s)
+  tab = playing.open_printed(:coronation, sample_plans.coronation_winner())
+  expect tab.texts(css(".seal")) == ["★"]
+  (arranged, sheets_end) = (spouses(tab), `"hints":0}`)
+  tab.store(:local, "shelf", "{saved_text(tab).cut_text(sheets_end).0}{sheets_end}")
+  tab.reload()
+  expect spouses(tab) == arranged and noses(tab) == "NssNNssNsNsN"
+  expect speech(tab).contains("The chronicle is fulfilled") and tab.count(css(".seal")) == 0
+  tab.click("The Lean Years")
+  expect speech(tab).contains("sheet couldn't be read")
 }

@@ -1,7 +1,7 @@
 import test_tabs { BrowserTab, css, open_tab, wait }
 import ./playing {
   arranged_save, choose, forebears, highlighted, inked, open_phone, open_printed, print_at_once,
-  saved_text, seats, speech, spouses,
+  saved_plan, saved_text, seats, speech, spouses,
 }
 import ./rules/sample_plans { coronation_winner, exile_winner }
 
@@ -202,4 +202,27 @@ test "opening another chronicle calls off a drag, and costs neither chronicle it
     tab.click(exile)
     tab.reload()
   }
+}
+
+test "Undo in the middle of a drag doesn't call it off, and the drop is a change of its own" {
+  set_time_limit(120s)
+  tab = open_printed(:coronation, coronation_winner())
+  tab.click("Send away Lord Crumb")
+  carry(tab, "Lord Huff", "Marriage 2")
+  tab.press("ctrl+z")
+  expect saved_plan(tab, :coronation) == coronation_winner() and inked(tab) == 12
+  tab.pointer_up()
+  expect seats(tab).starts_with("Nettle Huff Lark") and inked(tab) == 2
+  tab.click("Undo")
+  expect saved_plan(tab, :coronation) == coronation_winner() and inked(tab) == 12
+  expect tab.is_disabled("Undo")
+}
+
+test "a slow tap on a cousin who can't marry yet is refused, as a quick one is" {
+  set_time_limit(120s)
+  tab = open_phone()
+  tab.tap("The Exile")
+  rest_a_finger(tab, "Lord Cousin", 1s)
+  expect seats(tab) == "- - - - - - - - - - -" and tab.is_disabled("Undo")
+  expect speech(tab).starts_with("Lord Cousin can't marry before generation IV.")
 }

@@ -1,8 +1,9 @@
 // The foot of a finished sheet.
 import test_tabs { css, open_tab, wait }
 import ./chronicles/whole_truth
-import ./playing { arrange_the_coronation, choose, print_at_once, spouses }
+import ./playing { arrange_the_coronation, choose, enter, print_at_once, speech, spouses }
 import ./rules/plan { Plan }
+import ./rules/sample_plans { round_trip_winner }
 import ./rules/solver { solve }
 
 with test_tabs
@@ -26,6 +27,21 @@ test "The Whole Truth's ending leads on to The Exile" {
   tab = playing.open_printed(:whole_truth, winner)
   expect tab.has_text(css(".ending"), "but History has been asking after the family abroad.")
   expect tab.is_visible("Next: The Exile")
+}
+
+test "the last chronicle leads on to no other, and its blue is traced abroad twice" {
+  set_time_limit(120s)
+  tab = open_tab("/")
+  tab.click("There and Back Twice")
+  enter(tab, round_trip_winner())
+  print_at_once(tab)
+  expect tab.texts(css(".seal")) == ["★"] and tab.is_visible("The chronicle is fulfilled")
+  expect tab.count(css(".colophon button")) == 0
+  expect tab.texts(css(".lever small")) == ["Prints it all again, for free"]
+  tab.click("Trace Max the Younger's right plate")
+  expect speech(tab)
+    == "This blue plate came in with the Founder in generation I, goes abroad with Darcy the Elder "
+      + "and again with Rory the Elder, and comes home to Max the Younger."
 }
 
 test "a failed dynasty lists just the crises that went wrong" {

@@ -3,7 +3,7 @@
 import random
 import test_tabs { BrowserTab, css, wait }
 import ./chronicles/library { Book }
-import ./playing { highlighted, open_phone, printed_save, saved_shelf }
+import ./playing { highlighted, open_phone, printed_save, saved_plan, saved_shelf }
 import ./rules/people { Suitor }
 import ./rules/plan { Marriage, Plan }
 import ./rules/sample_plans { coronation_winner, exile_winner }
@@ -109,7 +109,7 @@ test "a press or a drag makes just the change that it should, and one Undo takes
     gesture.begin(tab, hand)
     gesture.move(tab, hand)
     let_go(tab, hand)
-    expect saved_shelf(tab).folio(book.name).sheet.plan == expected
+    expect saved_plan(tab, book) == expected
     if gesture is Gesture { from: :seat(marriage), route: [], .. } and gesture.rest > 0ms {
       expect highlighted(tab) == [marriage]
     }

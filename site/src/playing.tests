@@ -54,6 +54,15 @@ pub fn saved_text(tab: BrowserTab) -> Text {
 
 pub fn saved_shelf(tab: BrowserTab) -> Shelf { json.decode<Shelf>(saved_text(tab)) }
 
+pub fn saved_plan(tab: BrowserTab, book: Book) -> Plan {
+  saved_shelf(tab).folio(book.name).sheet.plan
+}
+
+// A chronicle's label has its seal in it.
+pub fn turn_to(tab: BrowserTab, book: Book) {
+  tab.click(css("[role=tab]", showing: book.chronicle().title))
+}
+
 pub fn choose(tab: BrowserTab, suitors: [Str]) {
   for suitor in suitors { tab.click(suitor) }
 }
@@ -92,7 +101,7 @@ pub fn ink_of(tab: BrowserTab, selector: Str) -> Text {
 }
 
 // Presses a full plan's suitors and heirs on an empty sheet. It chooses no forebear.
-fn enter(tab: BrowserTab, plan: Plan) {
+pub fn enter(tab: BrowserTab, plan: Plan) {
   for marriage in 1..=11 {
     tab.click(plan.spouse(marriage)?.title() else panic("the plan is full"))
   }

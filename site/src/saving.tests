@@ -1,6 +1,7 @@
 // What the browser keeps of each chronicle.
-import test_tabs { open_tab }
-import ./playing { choose, noses, plates, spouses }
+import test_tabs { css, open_tab }
+import ./playing { choose, inked, noses, open_printed, plates, saved_plan, seats, spouses, turn_to }
+import ./rules/sample_plans { coronation_winner }
 
 with test_tabs
 
@@ -21,4 +22,18 @@ test "the game goes on when the browser can't save" {
   tab.set_storage_full(true)
   choose(tab, ["Lord Fopp", "Lady Rue"])
   expect spouses(tab) == ["Lord Fopp", "Lady Rue"]
+}
+
+test "opening another chronicle or reloading clears Undo, and puts back no ink" {
+  set_time_limit(120s)
+  tab = open_printed(:coronation, coronation_winner())
+  choose(tab, ["Send away Lord Crumb", "The Lean Years"])
+  turn_to(tab, :coronation)
+  expect seats(tab).starts_with("Nettle - Lark") and inked(tab) == 2 and tab.is_disabled("Undo")
+  expect tab.texts(css("[aria-selected=true] .seal")) == ["★"]
+  tab.click("Lord Crumb")
+  expect tab.is_enabled("Undo")
+  tab.reload()
+  expect saved_plan(tab, :coronation) == coronation_winner()
+  expect seats(tab).starts_with("Nettle Crumb Lark") and inked(tab) == 2 and tab.is_disabled("Undo")
 }

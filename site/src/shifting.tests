@@ -3,7 +3,7 @@ import test_tabs { BrowserTab, css, open_tab, wait }
 import ./chronicles/library { Book }
 import ./playing {
   choose, forebears, highlighted, inked, open_phone, open_printed, plates, print_at_once,
-  printed_save, rows_with, saved_shelf, saved_text, seats, speech,
+  printed_save, rows_with, saved_plan, saved_text, seats, speech,
 }
 import ./rules/plan { Plan }
 import ./rules/sample_plans { exile_winner, late_nose }
@@ -96,7 +96,7 @@ test "a forebear above the room that's made stays in ink, and closing up mends t
   print_at_once(tab)
   expect disasters(tab) == [9]
   choose(tab, ["Close up generation 4", "Lady Quince", "Younger is heir 12"])
-  expect saved_shelf(tab).folio("exile").sheet.plan == exile_winner()
+  expect saved_plan(tab, :exile) == exile_winner()
 }
 
 test "cousins who move up with their forebears bring the same plates home" {
@@ -148,7 +148,7 @@ test "either control stops the press, and Undo puts back all that it was printin
   choose(tab, ["Pull the lever", each("Close up generation 9", "Make room in generation 9")])
   expect speech(tab).ends_with("is back on the desk.") and inked(tab) == 9
   tab.click("Undo")
-  expect inked(tab) == 12 and saved_shelf(tab).folio("coronation").sheet.plan == late_nose()
+  expect inked(tab) == 12 and saved_plan(tab, :coronation) == late_nose()
 }
 
 test "every marriage of every chronicle has both controls, named with its generation" {

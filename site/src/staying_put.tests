@@ -2,15 +2,19 @@
 import random
 import test_tabs { BrowserTab, css, wait }
 import ./chronicles/library { Book }
-import ./playing { open_printed, speech }
+import ./playing { choose_forebear, forebears, inked, open_printed, seats, speech }
 import ./rules/sample_plans { coronation_winner, exile_winner }
 
 with test_tabs
 
+fn scroll_to(tab: BrowserTab, target: Str, top: F64) {
+  tab.scroll_by(css(".timeline"), 0, tab.bounding_box(target).y - top)
+}
+
 // Scrolls the control to `top`, or as near as the page allows, and presses it. Returns how far that
 // moves the landmark, which is the control itself unless a press removes it.
 fn jump_of(tab: BrowserTab, control: Str, top: F64, landmark: Str) -> F64 {
-  tab.scroll_by(css(".timeline"), 0, tab.bounding_box(control).y - top)
+  scroll_to(tab, control, top)
   tab.hover(control)
   before = tab.bounding_box(landmark)
   tab.pointer_down()
@@ -51,4 +55,29 @@ test "any control that changes the plan stays put, anywhere on the sheet and whi
       tab.click("Undo")
     }
   }
+}
+
+test "a list of forebears stays where it was, though a new one takes the foot of the sheet away" {
+  set_time_limit(120s)
+  tab = open_printed(:exile, exile_winner())
+  tab.resize(1920, 1080)
+  list = "Lord Cousin's forebear"
+  scroll_to(tab, list, 250)
+  expect (tab.bounding_box(list).y - 250).abs() <= 1
+  choose_forebear(tab, "Lord Cousin", "the elder of IV")
+  wait(1s)
+  expect forebears(tab)[1] == "the elder of IV" and inked(tab) == 10
+  expect (tab.bounding_box(list).y - 250).abs() <= 2
+}
+
+test "so does a marriage that a suitor is dropped on" {
+  set_time_limit(120s)
+  tab = open_printed(:coronation, coronation_winner())
+  tab.resize(1920, 1080)
+  scroll_to(tab, "Marriage 11", 250)
+  expect (tab.bounding_box("Marriage 11").y - 250).abs() <= 1
+  tab.drag("Lord Huff", "Marriage 11")
+  wait(1s)
+  expect seats(tab).ends_with("Fopp Rue Huff") and inked(tab) == 11
+  expect (tab.bounding_box("Marriage 11").y - 250).abs() <= 2
 }

@@ -71,3 +71,12 @@ pub fn exile_winner() -> Plan {
   plan.choose_forebear(8, 4)
   plan
 }
+
+// Each cousin brings the blue home, from the nearest forebear.
+pub fn round_trip_winner() -> Plan {
+  spouses: List<Suitor> = [
+    :fopp, :crumb, :nettle, :lark, :bunting, :dimsey, :lord_cousin, :gannet, :mallow, :pippin,
+    :lady_cousin,
+  ]
+  plan_of(spouses, younger_in: [3, 4, 5, 9, 11, 12])
+}
