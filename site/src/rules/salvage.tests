@@ -4,6 +4,13 @@ import ./sample_plans { coronation_winner, drawn_from, exile_winner }
 
 const names: List<Text> = ["first", "second", "third", "unplayed"]
 
+fn court_with(has_cousins: Bool) -> Court { Court { dowries: [Dowry.neither; 12], has_cousins } }
+
+// Only the second chronicle may have cousins.
+fn courts(has_cousins: Bool = false) -> Map<Text, Court> {
+  Map.of(names, name => (name, court_with(has_cousins and name == "second")))
+}
+
 // No two of its folios have the same sheet or honor.
 fn sample_shelf() -> Shelf {
   var shelf = Shelf { last_opened: "second" }, sheet = Sheet()
@@ -24,18 +31,18 @@ test "a sound save is read back whole, even a chronicle that this version lacks"
   var shelf = sample_shelf()
   shelf.folios["unplayed"] = Folio {}
   shelf.folios[name] = Folio { best, is_sheet_lost }
-  expect read_shelf(json.encode(shelf), names) == shelf
-  expect read_shelf(json.pretty(json.encode(shelf)), names) == shelf
+  expect read_shelf(json.encode(shelf), courts()) == shelf
+  expect read_shelf(json.pretty(json.encode(shelf)), courts()) == shelf
 }
 
-expect read_shelf(json.encode(Shelf {}), names) == Shelf {}
+expect read_shelf(json.encode(Shelf {}), courts()) == Shelf {}
 
 // Puts `junk` in place of the bytes of one sheet from `from` up to `to`.
 fn expect_damage_is_contained(name: Str, from: Int, to: Int, junk: Str) {
   var shelf = sample_shelf()
   sound = json.encode(shelf.folio(name).sheet)
   damaged = "{sound[..min(from, sound.size)]}{junk}{sound[min(to, sound.size)..]}"
-  found = read_shelf(json.encode(shelf).replace(sound, damaged), names) else panic("all is lost")
+  found = read_shelf(json.encode(shelf).replace(sound, damaged), courts()) else panic("all is lost")
 
   // Some damage leaves a sheet that can still be read.
   Folio { sheet, is_sheet_lost, .. } = found.folio(name)
@@ -69,7 +76,7 @@ test "a save that's cut short keeps each whole sheet, and loses no other in sile
   shelf = sample_shelf()
   text = json.encode(shelf)
   for size in 0..text.size {
-    found = read_shelf(text[..size], names)
+    found = read_shelf(text[..size], courts())
     for name, folio in shelf.folios {
       if text[..size].contains(json.encode(folio.sheet)) {
         expect found?.folio(name).sheet == folio.sheet
@@ -83,17 +90,17 @@ test "a save that's cut short keeps each whole sheet, and loses no other in sile
 test "a sheet counts as lost if it's missing, or its honor is misspelled" {
   shelf = sample_shelf()
   text = json.encode(shelf)
-  expect read_shelf(text.replace("flawless", "famous"), names)?.folio("third")
+  expect read_shelf(text.replace("flawless", "famous"), courts())?.folio("third")
     == Folio { is_sheet_lost: true }
   part = json.parse(text).at("folios").at("first").json()
   gutted = text.replace(part, each("null", "7", `{}`))
-  expect read_shelf(gutted, names)?.folio("first") == Folio { is_sheet_lost: true }
-  expect read_shelf(gutted, names)?.folio("third") == shelf.folio("third")
+  expect read_shelf(gutted, courts())?.folio("first") == Folio { is_sheet_lost: true }
+  expect read_shelf(gutted, courts())?.folio("third") == shelf.folio("third")
 }
 
 test "damage around the chronicles costs none of them" {
   text = json.encode(sample_shelf()).replace(`"folios":`, each(`"follies":`, `"folios"`))
-  expect read_shelf(text, names) == sample_shelf()
+  expect read_shelf(text, courts()) == sample_shelf()
 }
 
 test "damage that takes the start or the end of a folio with it stays in that folio" {
@@ -104,7 +111,7 @@ test "damage that takes the start or the end of a folio with it stays in that fo
     ("second", `"hints":2},"best":"unearned"`, ""),
   )
   shelf.folios[name] = Folio { best: shelf.folio(name).best, is_sheet_lost: true }
-  expect read_shelf(text.replace(sound, damaged), names) == shelf
+  expect read_shelf(text.replace(sound, damaged), courts()) == shelf
 }
 
 // It has every name that a save can: a cousin's forebear, an empty marriage, and a lost sheet.
@@ -145,7 +152,8 @@ test "any misspelled name costs just the sheet that it belongs to, and never in 
     }
 
     for at in [from, to - 1] {
-      found = read_shelf("{text[..at]}{junk}{text[at + 1..]}", names) else panic("all is lost")
+      misspelled = "{text[..at]}{junk}{text[at + 1..]}"
+      found = read_shelf(misspelled, courts(has_cousins: true)) else panic("all is lost")
       for name in names { expect found.folio(name) == expected.folio(name) }
     }
   }
@@ -154,11 +162,20 @@ test "any misspelled name costs just the sheet that it belongs to, and never in 
 test "two entries under one name both count as damaged, since there's no telling which is its own" {
   shelf = sample_shelf()
   text = json.encode(shelf).replace(`"second":`, each(`"first":`, `"third":`))
-  found = read_shelf(text, names) else panic("all is lost")
+  found = read_shelf(text, courts()) else panic("all is lost")
   for name in names {
-    is_whole = text.split_text(label(name)).list().size == 2
+    is_whole = text.split_text("\"{name}\":").list().size == 2
     expect found.folio(name)
       == if is_whole { shelf.folio(name) } else { Folio { is_sheet_lost: true } }
+  }
+}
+
+test "a spouse whom the chronicle doesn't offer costs just that sheet, in a save of any form" {
+  var shelf = varied_shelf()
+  text = json.encode(shelf)
+  shelf.folios["second"] = Folio { best: :flawless, is_sheet_lost: true }
+  for form in [text, json.pretty(text), text.replace(`"folios":`, `"folios"`)] {
+    expect read_shelf(form, courts(has_cousins: false)) == shelf
   }
 }
 
@@ -168,7 +185,7 @@ test "a member that's gone from a sheet or an entry isn't taken for its default"
     (`,"best":"fulfilled"`, Honor.unearned),
     (`,"best":"fulfilled","is_sheet_lost":false`, Honor.unearned),
   )
-  found = read_shelf(json.encode(sample_shelf()).replace(gone, ""), names)
+  found = read_shelf(json.encode(sample_shelf()).replace(gone, ""), courts())
   expect found?.folio("first") == Folio { best, is_sheet_lost: true }
 }
 
@@ -179,7 +196,7 @@ test "any sheet is read back as it was saved, in an older form or any order too"
   best: Honor,
   has_cousins: Bool,
 ) {
-  var plan = drawn_from(Court { dowries: [Dowry.neither; 12], has_cousins }, ranks, successors)
+  var plan = drawn_from(court_with(has_cousins), ranks, successors)
   for marriage in 1..=11 {
     if empty[marriage - 1] { plan.dismiss(marriage) }
   }
@@ -190,7 +207,7 @@ test "any sheet is read back as it was saved, in an older form or any order too"
   shelf.folios["second"] = Folio { sheet, best }
   text = json.encode(shelf)
   for form in [text, text.replace(`,"is_sheet_lost":false`, ""), json.normalize(text)] {
-    expect read_shelf(form, names) == shelf
+    expect read_shelf(form, courts(has_cousins)) == shelf
   }
 }
 
@@ -201,7 +218,7 @@ test "no wrong byte anywhere in the save changes a sheet or an honor in silence"
   for at in 0..text.size {
     // A space for a digit of 12 leaves 1 or 2 in ink, which the page could have written.
     if junk == " " and text[at].is_digit() and text[at - 1..at + 2].contains("12") { continue }
-    found = read_shelf("{text[..at]}{junk}{text[at + 1..]}", names) else panic("all is lost")
+    found = read_shelf("{text[..at]}{junk}{text[at + 1..]}", courts()) else panic("all is lost")
     for name, folio in shelf.folios {
       expect found.folio(name) == folio or found.folio(name).is_sheet_lost
     }
@@ -210,6 +227,8 @@ test "no wrong byte anywhere in the save changes a sheet or an honor in silence"
   }
 }
 
+const old_courts = Map.of(["coronation"], name => (Text(name), court_with(has_cousins: false)))
+
 // This was saved before a folio had `is_sheet_lost`.
 const old_save = `{"last_opened":"coronation","folios":{"coronation":{"sheet":{"plan":{"matches":[`
   + `{"spouse":"fopp","successor":"elder"},{"spouse":"rue","successor":"younger"}`
@@ -217,7 +236,7 @@ const old_save = `{"last_opened":"coronation","folios":{"coronation":{"sheet":{"
   + `]},"printed":3,"pulls":2,"hints":1},"best":"flawless"}}}`
 
 test "a save is read back as it was written" {
-  shelf = read_shelf(old_save, ["coronation"]) else panic("it wasn't read")
+  shelf = read_shelf(old_save, old_courts) else panic("it wasn't read")
   Folio { sheet, best, .. } = shelf.folio("coronation")
   expect (sheet.printed, sheet.pulls, sheet.hints) == (3, 2, 1) and best == :flawless
   expect sheet.plan.spouse(2) == some(:rue) and sheet.plan.successor(2) == :younger
@@ -234,6 +253,6 @@ test "a sheet that no game could have made is refused, without a panic" {
     (`"printed":3`, `"printed":0`),
     (`"hints":1`, `"hints":-1`),
   )
-  expect read_shelf(old_save.replace(sound, damaged), ["coronation"])?.folio("coronation")
+  expect read_shelf(old_save.replace(sound, damaged), old_courts)?.folio("coronation")
     == Folio { best: :flawless, is_sheet_lost: true }
 }

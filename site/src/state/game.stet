@@ -3,12 +3,14 @@ import storage
 import extra/undo { History }
 import ../chronicles/library { Book }
 import ../rules/plan { Plan }
-import ../rules/salvage
+import ../rules/salvage { read_shelf }
 import ../rules/sheet { Sheet }
 import ../rules/shelf { Honor, Shelf, honor_for }
 import ../rules/solver { Advice }
 
-live saved = storage.slot("shelf", Shelf {}, from_text: read_save)
+const courts = Map.of(Book.all, it => (Text(it.name), it.chronicle().puzzle.court))
+
+live saved = storage.slot("shelf", Shelf {}, from_text: read_shelf(_, courts))
 
 pub var book = Book.from_name(@saved.value.last_opened) else Book.coronation
 var earlier_sheets = History<Sheet>.new()
@@ -28,15 +30,6 @@ pub live is_sheet_lost = @saved.value.folio(@book.name).is_sheet_lost
 
 // A tab that has work of its own carries on with that, whatever is saved.
 pub live is_save_lost = @saved.is_unreadable and @saved.value == Shelf {}
-
-fn read_save(text: Str) -> Shelf? {
-  var shelf = try salvage.read_shelf(text, Book.all.map(it => Text(it.name)))
-  for it in Book.all {
-    salvage.refuse_strangers(edit shelf, it.name, it.chronicle().puzzle.court)
-  }
-
-  shelf
-}
 
 pub fn best_honor(of: Book) -> Honor { @saved.value.folio(of.name).best }
 
