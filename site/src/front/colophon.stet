@@ -3,7 +3,7 @@ import ../art/portrait { Portrait }
 import ../rules/dynasty { Place, heir_birth, heirs }
 import ../rules/words { numeral }
 import ../state/game
-import ../state/planning
+import ../state/opening
 import ../state/press
 import ../state/scrolling
 import ../tree/sitters { costume, seed }
@@ -52,7 +52,7 @@ view Victory() {
     <button
       class="primary"
       on.click={
-        planning.open(next)
+        opening.open(next)
         scrolling.show_top()
       }
     >

@@ -5,7 +5,7 @@ import ../art/plate { Plate }
 import ../art/portrait { NoseSign }
 import ../chronicles/library { Book }
 import ../state/game
-import ../state/planning
+import ../state/opening
 import ../state/press
 
 pub view Masthead() {
@@ -18,7 +18,7 @@ pub view Masthead() {
       aria-label="Chronicles"
       items={Book.all}
       selected={game.book}
-      on.select={planning.open(value)}
+      on.select={opening.open(value)}
     >
       view label(book) { <Spine book={book}/> }
     </tabs.Tabs>

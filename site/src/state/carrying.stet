@@ -6,7 +6,6 @@ import ../rules/people { Suitor }
 import ../rules/plan { Marriage, marriages }
 import ./game
 import ./planning
-import ./scrolling
 
 // A finger that's within this many pixels of where it landed hasn't moved.
 const tremble = 10.0
@@ -112,7 +111,6 @@ fn put_down() {
     // A mouse is sure to click, and knows a double click. A finger that has rested may not click.
     if grip.down.touch or grip.down.pen { press(grip) } else { @is_click_spent = false }
   } else if aimed_at is some(marriage) {
-    scrolling.keep_in_place(marriage)
     planning.marry(marriage, grip.suitor)
   } else if grip.seat is not none
       and is_over("#desk")

@@ -1,11 +1,9 @@
 // The changes that a player makes to the plan.
-import ../chronicles/library { Book }
 import ../rules/people { Suitor }
 import ../rules/plan { Generation, Marriage, Plan }
 import ../rules/plates { Birth }
 import ../rules/solver { advise }
 import ../rules/words
-import ./carrying
 import ./game
 import ./press
 import ./scrolling
@@ -21,6 +19,7 @@ pub fn pick(marriage: Marriage) {
   @picked = marriage
 }
 
+// Marries a suitor in the highlighted place, and goes on to the next.
 pub fn choose(suitor: Suitor) {
   marriage = @current else {
     topic.remark(
@@ -29,11 +28,16 @@ pub fn choose(suitor: Suitor) {
     return
   }
 
-  marry(marriage, suitor)
+  seat(marriage, suitor)
   if @current is some(next) { scrolling.show_generation(next) }
 }
 
 pub fn marry(marriage: Marriage, suitor: Suitor) {
+  scrolling.keep_in_place(marriage)
+  seat(marriage, suitor)
+}
+
+fn seat(marriage: Marriage, suitor: Suitor) {
   if game.arranged.too_early(marriage, suitor) is some(cousin) {
     refuse(cousin)
     return
@@ -119,13 +123,6 @@ pub fn start_over() {
   scrolling.show_generation(1)
 }
 
-pub fn open(book: Book) {
-  if book == game.book { return }
-  carrying.call_off()
-  put_everything_down()
-  game.open(book)
-}
-
 task follow_other_tabs {
   run while game.is_changed_elsewhere
 
@@ -137,7 +134,7 @@ task follow_other_tabs {
   game.catch_up()
 }
 
-fn put_everything_down() {
+pub fn put_everything_down() {
   press.halt()
   topic.clear()
   @picked = none
