@@ -40,15 +40,14 @@ view Card(suitor: Suitor) {
     else "a forebear's plate on the {suitor.side.name}, blank on the {suitor.side.other().name}"
   live marriage = game.arranged.marriage_of(suitor)
 
-  // The second click of a double click would only move the suitor on to the next marriage.
   <button
     class="suitor"
     id="card-{suitor.name}"
     class.married={@marriage is not none}
     aria-label={suitor.title()}
     aria-description="{@plates}{@marriage.map(it => ", in marriage {it}") else ""}"
-    on.pointerdown={carrying.begin(suitor, event)}
-    on.click={if event.click_count <= 1 { planning.choose(suitor) }}
+    on.pointerdown={carrying.begin(:card(suitor), event)}
+    on.click={carrying.press(:card(suitor), event.click_count)}
   >
     <span class="likeness">
       <Miniature suitor={suitor}/>

@@ -94,8 +94,8 @@ view Seat(place: Place, person: Person?) {
     aria-pressed={@is_current}
     aria-description={@spouse?.title() else "empty"}
     class.aimed-at={carrying.target == @marriage}
-    on.pointerdown={if @spouse is some(spouse) { carrying.begin(spouse, event, seat: @marriage) }}
-    on.click={planning.pick(@marriage)}
+    on.pointerdown={carrying.begin(:seat(@marriage), event)}
+    on.click={carrying.press(:seat(@marriage))}
   >
     if @spouse is some(spouse) {
       <Picture key={spouse} place={place} person={person}/>
