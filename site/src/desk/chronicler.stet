@@ -7,6 +7,7 @@ import ../rules/history { Crisis }
 import ../rules/plan { Generation }
 import ../rules/solver { could_other_child_win }
 import ../rules/words { numeral }
+import ../speech/remarks
 import ../state/game
 import ../state/planning
 import ../state/press
@@ -83,7 +84,7 @@ fn next_step() -> Text {
 fn answer(asked: Topic) -> Text {
   match asked {
     :remark(text) => text
-    :plate(slot) => words.provenance(game.arranged, slot, press.shown_ink(slot))
+    :plate(slot) => remarks.provenance(game.arranged, slot, press.shown_ink(slot))
   }
 }
 

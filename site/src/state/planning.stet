@@ -4,6 +4,7 @@ import ../rules/plan { Generation, Marriage, Plan }
 import ../rules/plates { Birth }
 import ../rules/solver { advise }
 import ../rules/words
+import ../speech/remarks
 import ./game
 import ./press
 import ./scrolling
@@ -22,9 +23,7 @@ pub fn pick(marriage: Marriage) {
 // Marries a suitor in the highlighted place, and goes on to the next.
 pub fn choose(suitor: Suitor) {
   marriage = @current else {
-    topic.remark(
-      "Every heir is married. Pick a spouse on the sheet, and {suitor.title()} can take that place."
-    )
+    topic.remark(remarks.no_place_for(suitor))
     return
   }
 
@@ -49,9 +48,7 @@ fn seat(marriage: Marriage, suitor: Suitor) {
 
 fn refuse(cousin: Suitor) {
   press.halt()
-  topic.remark(
-    "{cousin.title()} can't marry before generation IV. A cousin needs a forebear who was passed over at least two generations above."
-  )
+  topic.remark(remarks.too_early(cousin))
 }
 
 pub fn dismiss(marriage: Marriage) {
@@ -81,7 +78,7 @@ pub fn close_up(marriage: Marriage) {
   before = copy game.arranged
   put_everything_down()
   change(plan => plan.close_up(marriage))
-  topic.remark(words.closing_up(marriage, before, game.arranged))
+  topic.remark(remarks.closing_up(marriage, before, game.arranged))
 }
 
 pub fn make_room(marriage: Marriage) {
@@ -90,20 +87,20 @@ pub fn make_room(marriage: Marriage) {
   put_everything_down()
   change(plan => plan.make_room(marriage))
   @picked = marriage
-  topic.remark(words.making_room(marriage, before, game.arranged))
+  topic.remark(remarks.making_room(marriage, before, game.arranged))
 }
 
 pub fn take_hint() {
   put_everything_down()
   advice = advise(game.chronicle.puzzle, game.arranged) else {
     game.confirm_plan()
-    topic.remark("I wouldn't change a thing.")
+    topic.remark(remarks.no_hint_needed)
     return
   }
 
-  explanation = words.explain(advice, game.arranged)
+  explanation = remarks.hint(advice, game.arranged)
   game.take_hint(advice)
-  topic.remark("Allow me. {explanation}")
+  topic.remark(explanation)
   scrolling.show_generation(advice.marriage)
 }
 
@@ -127,9 +124,7 @@ task follow_other_tabs {
   run while game.is_changed_elsewhere
 
   put_everything_down()
-  if not game.is_save_lost and not game.is_sheet_lost {
-    topic.remark("This sheet was changed in another tab. Here it is as it now stands.")
-  }
+  if not game.is_save_lost and not game.is_sheet_lost { topic.remark(remarks.changed_elsewhere) }
 
   game.catch_up()
 }

@@ -4,9 +4,9 @@ import ../rules/dynasty { Place }
 import ../rules/people { Person }
 import ../rules/plan { Generation, generations }
 import ../rules/plates { Ink }
-import ../rules/proclamations { Proclamation, proclaim }
 import ../rules/sheet { ink_shown_at, shown_at }
 import ../rules/tracing { Slot }
+import ../speech/proclamations { Proclamation, proclaim }
 import ./game
 import ./scrolling
 import ./sound

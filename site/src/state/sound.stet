@@ -1,6 +1,6 @@
 // The thump of the press, and the chronicler's trumpeter.
 import storage
-import ../rules/proclamations { Proclamation }
+import ../speech/proclamations { Proclamation }
 import ./speaker { Note, Speaker }
 
 const thump = [Note { start: 0, length: 0.25, from: 150, to: 40, is_brass: false }]

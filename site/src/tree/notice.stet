@@ -3,8 +3,8 @@ import ../art/costumes
 import ../art/portrait { NoseSign }
 import ../art/scenes { Vignette }
 import ../rules/plan { Generation, Marriage }
-import ../rules/proclamations { Proclamation }
 import ../rules/words
+import ../speech/proclamations { Proclamation }
 import ../state/game
 import ../state/press
 import ./descent { Descent }

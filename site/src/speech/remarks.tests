@@ -1,4 +1,5 @@
-import ./sample_plans { exile_winner, late_nose, shuffled_plan }
+import ../rules/plates { Birth }
+import ../rules/sample_plans { exile_winner, late_nose, shuffled_plan }
 
 test "a hint that calls off a later marriage says which" {
   var plan = Plan()

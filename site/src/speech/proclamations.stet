@@ -1,10 +1,10 @@
 // What the chronicler says as each generation is printed.
-import ./dynasty { Place, heir_birth, heirs, person_at }
-import ./history { Crisis, Puzzle, Verdict }
-import ./people { Person }
-import ./plan { Generation, Plan }
-import ./plates { Birth }
-import ./words
+import ../rules/dynasty { Place, heir_birth, heirs, person_at }
+import ../rules/history { Crisis, Puzzle, Verdict }
+import ../rules/people { Person }
+import ../rules/plan { Generation, Plan }
+import ../rules/plates { Birth }
+import ../rules/words
 
 // How an heir compares with the one before. The blue is lost when the other child has it.
 pub type Turn = continues | vanishes | hides | returns | loses_blue | no_blue
