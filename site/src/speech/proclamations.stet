@@ -34,6 +34,16 @@ pub fn proclaim(puzzle: Puzzle, plan: Plan, generation: Generation) -> Proclamat
   Proclamation { turn, verdict, text: cries.join(" ") }
 }
 
+// What he calls out while the press runs, given the news of the last generation in ink.
+pub fn cry(latest: Proclamation?) -> Text {
+  news = latest else return "Hear ye! Stand clear of the press!"
+  match news.verdict {
+    none => news.text
+    some(:triumph) => "Triumph! {news.text}"
+    some(_) => "Disaster! {news.text}"
+  }
+}
+
 fn turn_between(parent: Person, spouse: Person, heir: Person) -> Turn {
   claim (result == :loses_blue)
     == ((parent.plates.has(:blue) or spouse.plates.has(:blue)) and not heir.plates.has(:blue))
