@@ -6,6 +6,7 @@ import ../rules/dynasty { Place }
 import ../rules/people { Person, Suitor }
 import ../rules/plan { generations }
 import ../rules/plates { Side }
+import ../rules/sheet { ink_shown_by }
 import ../rules/words
 import ../state/carrying
 import ../state/game
@@ -83,8 +84,7 @@ view Miniature(suitor: Suitor) {
   }
   <span class="dowry">
     for side in Side.all {
-      is_cousins_blank = suitor.is_cousin() and side != suitor.side
-      <Plate ink={if is_cousins_blank { some(:blank) } else { @person?.plates.at(side) }}/>
+      <Plate ink={ink_shown_by(suitor, @person, side)}/>
     }
   </span>
 }

@@ -28,6 +28,25 @@ pub fn allowed_forebears(marriage: Marriage) -> List<Generation> {
   found
 }
 
+// It's none where no forebear is allowed.
+fn nearest_forebear(marriage: Marriage) -> Generation? {
+  if is_forebear_allowed(marriage, marriage - 2) { marriage - 2 } else { none }
+}
+
+// A cousin can't marry without a forebear.
+fn is_too_early(marriage: Marriage, suitor: Suitor) -> Bool {
+  suitor.is_cousin() and nearest_forebear(marriage) is none
+}
+
+// The forebear of a cousin who comes to this marriage, by whatever move.
+fn kept_or_nearest(marriage: Marriage, had: Generation?) -> Generation? {
+  if had is some(it) and is_forebear_allowed(marriage, it) {
+    had
+  } else {
+    nearest_forebear(marriage)
+  }
+}
+
 pub fn is_descent_sound(marriage: Int, spouse: Suitor?, forebear: Generation?) -> Bool {
   is_cousin = spouse is some(:lord_cousin | :lady_cousin)
   match forebear {
@@ -125,9 +144,9 @@ pub fn Plan.too_early(self, marriage: Marriage, suitor: Suitor) -> Suitor? {
       or (@spouse(marriage) is some(:lord_cousin | :lady_cousin)
         and any i in 0..3 { @matches[i].spouse == suitor }))
 
-  if suitor.is_cousin() and not is_forebear_allowed(marriage, 2) { return suitor }
+  if is_too_early(marriage, suitor) { return suitor }
   (displaced, former) = (try @spouse(marriage), try @marriage_of(suitor))
-  if displaced.is_cousin() and not is_forebear_allowed(former, 2) { displaced } else { none }
+  if is_too_early(former, displaced) { displaced } else { none }
 }
 
 // A suitor who is already married changes places with whoever was here. Nothing changes if that
@@ -168,10 +187,8 @@ pub fn Plan.marry(edit self, marriage: Marriage, suitor: Suitor) {
 
 // This marriage with another spouse, who may have had a forebear before the move.
 fn Plan.seating(self, marriage: Marriage, spouse: Suitor?, had: Generation?) -> Match {
-  var seated = Match { spouse, successor: @successor(marriage), forebear: none }
-  nearest = marriage - 2
-  if spouse?.is_cousin() == true { seated.forebear = min(had else nearest, nearest) }
-  seated
+  forebear = if spouse?.is_cousin() == true { kept_or_nearest(marriage, had) } else { none }
+  Match { spouse, successor: @successor(marriage), forebear }
 }
 
 pub fn Plan.dismiss(edit self, marriage: Marriage) {
@@ -206,22 +223,23 @@ pub fn Plan.lifted_too_high(self, closed: Marriage) -> Suitor? {
       none
     }
 
-  spouse = try @spouse(4)
-  if spouse.is_cousin() and closed < 4 { spouse } else { none }
+  for marriage in closed..marriages {
+    if @spouse(marriage + 1) is some(lifted) and is_too_early(marriage, lifted) { return lifted }
+  }
+
+  none
 }
 
-// Where the forebear of the cousin in `former` is, once a marriage above has been closed up. It's
-// none if the forebear was born of that marriage, or would be too near the cousin.
-pub fn Plan.lifted_forebear(self, former: Marriage, closed: Marriage) -> Generation? {
-  parents = (try @forebear(former)) - 1
+// Where a child of this generation is once a marriage is closed up, unless it was born of that one.
+fn after_closing(closed: Marriage, generation: Generation) -> Generation? {
+  parents = generation - 1
   if parents == closed { return none }
-  born_in = if parents > closed { parents } else { parents + 1 }
-  if is_forebear_allowed(former - 1, born_in) { born_in } else { none }
+  if parents > closed { generation - 1 } else { generation }
 }
 
 // Strikes out this marriage, and moves those below it up a generation. Nothing changes if that
-// would marry a cousin too early.
-pub fn Plan.close_up(edit self, closed: Marriage) {
+// would marry a cousin too early. Returns the marriages whose cousins had to take a new forebear.
+pub fn Plan.close_up(edit self, closed: Marriage) -> ignorable List<Marriage> {
   spec was = old @matches
   spec is_refused = closed <= 3 and was[3].spouse is some(:lord_cousin | :lady_cousin)
   claim if is_refused { identical(self, old self) } else { @matches[marriages - 1] == Match {} }
@@ -250,12 +268,14 @@ pub fn Plan.close_up(edit self, closed: Marriage) {
       == (old @marriage_of(suitor) is none or (not is_refused and was[closed - 1].spouse == suitor))
   }
 
-  if @lifted_too_high(closed) is not none { return }
-  var matches = copy @matches
+  if @lifted_too_high(closed) is not none { return [] }
+  var matches = copy @matches, with_new_forebears = List<Marriage>()
   for marriage in closed..marriages {
     var lifted = copy @matches[marriage]
-    if lifted.forebear is not none {
-      lifted.forebear = @lifted_forebear(marriage + 1, closed) else (marriage - 2)
+    if @forebear(marriage + 1) is some(had) {
+      same_child = after_closing(closed, had)
+      lifted.forebear = kept_or_nearest(marriage, same_child)
+      if lifted.forebear != same_child { with_new_forebears.push(marriage) }
     }
 
     matches[marriage - 1] = lifted
@@ -263,6 +283,7 @@ pub fn Plan.close_up(edit self, closed: Marriage) {
 
   matches[marriages - 1] = Match {}
   @matches = matches
+  with_new_forebears
 }
 
 // Moves this marriage and those below it down a generation, and strikes out the last.

@@ -1,9 +1,9 @@
 // One attempt at a chronicle: the plan, how much of it is in ink, and what that has cost.
 import json { Json }
 import ./dynasty { Place, heir_birth, person_at }
-import ./people { Court, Person }
+import ./people { Court, Person, Suitor }
 import ./plan { Generation, Marriage, Plan, marriages }
-import ./plates { Birth, Ink }
+import ./plates { Birth, Ink, Side }
 import ./tracing { Slot }
 
 pub type Sheet {
@@ -147,13 +147,16 @@ pub fn shown_at(court: Court, plan: Plan, printed: Generation, place: Place) -> 
   if awaited > printed { none } else { person_at(court, plan, place) }
 }
 
-// The blank that a cousin brings in can be seen while the rest of the cousin is in pencil.
 pub fn ink_shown_at(court: Court, plan: Plan, printed: Generation, slot: Slot) -> Ink? {
   claim if result is some(ink) and tracing.ink_at(court, plan, slot) is some(held) { ink == held }
 
-  if shown_at(court, plan, printed, slot.place) is some(person) {
-    return person.plates.at(slot.side)
-  }
+  shown = shown_at(court, plan, printed, slot.place)
+  if slot.place.role != :spouse { return shown?.plates.at(slot.side) }
+  ink_shown_by(try plan.spouse(try Marriage.of(slot.place.generation)), shown, slot.side)
+}
 
-  tracing.heirloom(plan, Slot { ..slot, side: slot.side.other() }).map(_ => Ink.blank)
+// A suitor's plate, on the sheet or on the desk. `shown` is none for a cousin who's in pencil, but
+// the blank that the cousin brings in can be seen all the same.
+pub fn ink_shown_by(suitor: Suitor, shown: Person?, side: Side) -> Ink? {
+  if suitor.is_cousin() and side != suitor.side { some(:blank) } else { shown?.plates.at(side) }
 }

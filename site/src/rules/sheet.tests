@@ -1,4 +1,3 @@
-import ./people { Suitor }
 import ./plates { Birth }
 import ./sample_plans { drawn_from, exile_winner, shuffled_plan }
 

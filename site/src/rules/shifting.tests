@@ -62,9 +62,14 @@ test "closing up takes a line out, unless that would marry a cousin in the first
     var plan = copy before, lines = lines_of(before)
     _ = lines.remove(marriage - 1)
     lines.push(new_line)
-    plan.close_up(marriage)
+    with_new_forebears = plan.close_up(marriage)
     too_early = lines[..3].first_where(it => it.parents is not none)?.spouse
     expect before.lifted_too_high(marriage) == too_early
     if too_early is none { expect_lines(plan, lines) } else { expect plan == before }
+    for i, line in lines {
+      is_new =
+        too_early is none and line.parents != plan.forebear(i + 1).map(it => lines[it - 2].label)
+      expect with_new_forebears.has(i + 1) == is_new
+    }
   }
 }

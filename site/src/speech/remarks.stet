@@ -77,15 +77,18 @@ fn amendment(advice: Advice, plan: Plan) -> Text {
   changes.join(" ")
 }
 
-pub fn closing_up(closed: Marriage, before: Plan, after: Plan) -> Text {
+pub fn closing_up(
+  closed: Marriage,
+  before: Plan,
+  after: Plan,
+  with_new_forebears: [Marriage],
+) -> Text {
   if after == before { return nothing_to_move(closed) }
   var said = "{movement(closed + 1, marriages, "up")}{farewell(before.spouse(closed))}"
-  for marriage in closed..marriages {
-    cousin = after.spouse(marriage) else continue
-    generation = after.forebear(marriage) else continue
-    if before.lifted_forebear(marriage + 1, closed) is none {
-      said.add(" {cousin.title()}'s new forebear is {forebear(after, generation)}.")
-    }
+  for marriage in with_new_forebears {
+    cousin = after.spouse(marriage) else panic("a cousin is there")
+    generation = after.forebear(marriage) else panic("every cousin has a forebear")
+    said.add(" {cousin.title()}'s new forebear is {forebear(after, generation)}.")
   }
 
   said

@@ -61,8 +61,8 @@ test "making room is told by what moved, and by who went back to the desk" {
 
 fn said_on_closing_up(before: Plan, marriage: Marriage) -> Text {
   var after = copy before
-  after.close_up(marriage)
-  closing_up(marriage, before, after)
+  with_new_forebears = after.close_up(marriage)
+  closing_up(marriage, before, after, with_new_forebears)
 }
 
 test "closing up is told likewise, and names a forebear only if it's a new one" {

@@ -76,9 +76,11 @@ pub fn close_up(marriage: Marriage) {
   }
 
   before = copy game.arranged
+  var after = copy before
+  with_new_forebears = after.close_up(marriage)
   put_everything_down()
-  change(plan => plan.close_up(marriage))
-  topic.remark(remarks.closing_up(marriage, before, game.arranged))
+  adopt(after)
+  topic.remark(remarks.closing_up(marriage, before, after, with_new_forebears))
 }
 
 pub fn make_room(marriage: Marriage) {
@@ -138,6 +140,10 @@ pub fn put_everything_down() {
 fn change(make_change: fn(edit Plan)) {
   var plan = copy game.arranged
   make_change(edit plan)
+  adopt(plan)
+}
+
+fn adopt(plan: Plan) {
   if plan == game.arranged { return }
   press.halt()
   topic.clear()

@@ -21,7 +21,7 @@ pub view Descent(marriage: Marriage) {
         for generation in allowed_forebears(marriage).reversed() {
           <menus.Option
             selected={generation == chosen}
-            aria-description={heirloom(cousin, generation).map(it => "gives a {it.name} plate")}
+            aria-description={ink_on_offer(cousin, generation).map(it => "gives a {it.name} plate")}
             on.click={planning.choose_forebear(marriage, generation)}
           >
             <Forebear cousin={cousin} generation={generation}/>
@@ -33,13 +33,13 @@ pub view Descent(marriage: Marriage) {
 }
 
 // The plate that this cousin would bring home, or none if it's still in pencil.
-fn heirloom(cousin: Suitor, generation: Generation) -> Ink? {
+fn ink_on_offer(cousin: Suitor, generation: Generation) -> Ink? {
   press.shown_ink(Slot { place: passed_over(game.arranged, generation), side: cousin.side })
 }
 
 view Forebear(cousin: Suitor, generation: Generation) {
   <span class="forebear">
-    <Plate ink={heirloom(cousin, generation)}/>
+    <Plate ink={ink_on_offer(cousin, generation)}/>
     {words.forebear(game.arranged, generation)}
   </span>
 }
