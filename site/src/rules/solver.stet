@@ -8,15 +8,15 @@ import ./plan {
 }
 import ./plates { Birth, Plates }
 
-pub data Advice {
-  marriage: Marriage,
-  spouse: Suitor,
-  successor: Birth,
-  forebear: Generation? = none,
-} where is_descent_sound(marriage, spouse, forebear)
+// How one marriage should be arranged.
+pub data Advice { marriage: Marriage, arranged: Match }
+  where arranged.spouse is not none
+    and is_descent_sound(marriage, arranged.spouse, arranged.forebear)
+
+pub fn Advice.spouse(self) -> Suitor { @arranged.spouse else panic("advice names a spouse") }
 
 pub fn Advice.apply(self, edit plan: Plan) {
-  spec is_refused = (old plan).too_early(@marriage, @spouse) is not none
+  spec is_refused = (old plan).too_early(@marriage, @spouse()) is not none
   claim if is_refused { identical(plan, old plan) } else { is_followed(self, plan) }
 
   // A hint never takes a suitor from above, so it's never refused.
@@ -28,26 +28,25 @@ pub fn Advice.apply(self, edit plan: Plan) {
   claim is_refused or every i, was in (old plan).matches {
     now = plan.matches[i]
     i == @marriage - 1
-      or if was.spouse == @spouse {
+      or if was.spouse == @arranged.spouse {
         now.spouse == (old plan).spouse(@marriage) and now.successor == was.successor
       } else {
         now == was
       }
   }
 
-  if plan.too_early(@marriage, @spouse) is not none { return }
-  plan.marry(@marriage, @spouse)
-  plan.choose_successor(@marriage, @successor)
-  if @forebear is some(forebear) { plan.choose_forebear(@marriage, forebear) }
+  if plan.too_early(@marriage, @spouse()) is not none { return }
+  plan.marry(@marriage, @spouse())
+  plan.choose_successor(@marriage, @arranged.successor)
+  if @arranged.forebear is some(forebear) { plan.choose_forebear(@marriage, forebear) }
 }
 
 spec fn is_followed(advice: Advice, plan: Plan) -> Bool {
-  plan.matches[advice.marriage - 1]
-    == Match { spouse: advice.spouse, successor: advice.successor, forebear: advice.forebear }
+  plan.matches[advice.marriage - 1] == advice.arranged
 }
 
 spec fn is_married_above(advice: Advice, plan: Plan) -> Bool {
-  any i in 0..advice.marriage - 1 { plan.matches[i].spouse == advice.spouse }
+  any i in 0..advice.marriage - 1 { plan.matches[i].spouse == advice.arranged.spouse }
 }
 
 spec fn agree_above(marriage: Marriage, a: Plan, b: Plan) -> Bool {
@@ -64,7 +63,7 @@ pub fn solve(puzzle: Puzzle, wishes: Plan) -> Plan? {
   free = puzzle.court.suitors().filter(suitor => (wishes.marriage_of(suitor) else flaw) >= flaw)
   for repair in options(wishes, flaw, free) {
     var mended = copy wishes
-    repair.apply(edit mended)
+    Advice { marriage: flaw, arranged: repair }.apply(edit mended)
     if find_win(puzzle, mended, may_overrule: false) is some(gentler) { return gentler }
   }
 
@@ -77,7 +76,7 @@ fn find_win(puzzle: Puzzle, wishes: Plan, may_overrule: Bool) -> Plan? {
   var search = Search { puzzle, wishes, may_overrule }
   if not search.extend() { return none }
   var plan = Plan()
-  for step in search.steps { step.apply(edit plan) }
+  for i, arranged in search.steps { Advice { marriage: i + 1, arranged }.apply(edit plan) }
   if not puzzle.is_fulfilled_by(plan) { panic("the search meets every crisis on its way") }
   plan
 }
@@ -103,12 +102,7 @@ pub fn advise(puzzle: Puzzle, plan: Plan) -> Advice? {
   if puzzle.is_fulfilled_by(plan) { return none }
   solution = solve(puzzle, plan) else panic("every chronicle can be won")
   marriage = plan.first_difference(solution) else panic("the solution wins, and the plan doesn't")
-  Advice {
-    marriage,
-    spouse: solution.spouse(marriage) else panic("a winning plan has no gaps"),
-    successor: solution.successor(marriage),
-    forebear: solution.forebear(marriage),
-  }
+  Advice { marriage, arranged: solution.matches[marriage - 1] }
 }
 
 // Whether some win has the plan's marriages down to this one, but with this one's other child.
@@ -133,7 +127,7 @@ type Search {
   puzzle: Puzzle,
   wishes: Plan,
   may_overrule: Bool,
-  steps: List<Advice> = [],
+  steps: List<Match> = [],
   families: List<Family> = [],
   dead_ends: Set<Position> = Set(),
 }
@@ -154,8 +148,7 @@ fn Search.extend(edit self) -> Bool {
   if @dead_ends.has(position) { return false }
 
   for step in @choices(marriage) {
-    arranged = Match { spouse: step.spouse, successor: step.successor, forebear: step.forebear }
-    family = wed(@puzzle.court, @families, marriage, arranged)
+    family = wed(@puzzle.court, @families, marriage, step)
     if @puzzle.crises.any(
       it => it.generation == marriage + 1
         and judge(it.need, family.heir, step.successor) != :triumph
@@ -174,26 +167,23 @@ fn Search.extend(edit self) -> Bool {
   false
 }
 
-fn Search.choices(self, marriage: Marriage) -> List<Advice> {
-  Match { spouse, successor, forebear } = @wishes.matches[marriage - 1]
-  if not @may_overrule and spouse is some(wished) {
-    return [Advice { marriage, spouse: wished, successor, forebear }]
-  }
-
+fn Search.choices(self, marriage: Marriage) -> List<Match> {
+  wished = @wishes.matches[marriage - 1]
+  if not @may_overrule and wished.spouse is not none { return [wished] }
   free = @puzzle.court.suitors().filter(suitor => @steps.all(step => step.spouse != suitor))
   options(@wishes, marriage, free.filter(it => @may_overrule or @wishes.marriage_of(it) is none))
 }
 
 // The player's own choice comes first, and then the suitors who aren't wanted elsewhere.
-fn options(wishes: Plan, marriage: Marriage, suitors: [Suitor]) -> List<Advice> {
+fn options(wishes: Plan, marriage: Marriage, suitors: [Suitor]) -> List<Match> {
   wished = wishes.successor(marriage)
-  var found = List<Advice>()
+  var found = List<Match>()
   for spouse in suitors.sorted_by(
     suitor => (wishes.spouse(marriage) != suitor, wishes.marriage_of(suitor) is not none)
   ) {
     for successor in [wished, wished.other()] {
       for forebear in forebears_for(wishes, marriage, spouse) {
-        found.push(Advice { marriage, spouse, successor, forebear })
+        found.push(Match { spouse, successor, forebear })
       }
     }
   }
@@ -212,8 +202,9 @@ fn forebears_for(wishes: Plan, marriage: Marriage, suitor: Suitor) -> List<Gener
 // the eight kinds are married, with a hexadecimal digit for each kind, and one for each cousin.
 fn Search.spent(self) -> Int {
   @steps.sum(step => {
-    kind = if step.spouse.is_cousin() { 4 } else { Int(@puzzle.court.dowries[Int(step.spouse)]) }
-    16.pow(kind * 2 + Int(step.spouse.side))
+    spouse = step.spouse else panic("every step marries someone")
+    kind = if spouse.is_cousin() { 4 } else { Int(@puzzle.court.dowries[Int(spouse)]) }
+    16.pow(kind * 2 + Int(spouse.side))
   })
 }
 

@@ -83,7 +83,7 @@ test "if some way of mending its marriage wins at once, so does the advice" (
   puzzle = puzzle_around(court, plan, is_demanded)
 
   // The page offers no other suitor, and refuses to marry a cousin early.
-  if not court.offers(slip.spouse) or plan.too_early(slip.marriage, slip.spouse) is not none {
+  if not court.offers(slip.spouse()) or plan.too_early(slip.marriage, slip.spouse()) is not none {
     return
   }
 
@@ -101,10 +101,10 @@ fn every_move(court: Court, plan: Plan, marriage: Marriage) -> List<Advice> {
     for successor in Birth.all {
       if spouse.is_cousin() {
         for forebear in 2..=marriage - 2 {
-          moves.push(Advice { marriage, spouse, successor, forebear })
+          moves.push(Advice { marriage, arranged: Match { spouse, successor, forebear } })
         }
       } else {
-        moves.push(Advice { marriage, spouse, successor })
+        moves.push(Advice { marriage, arranged: Match { spouse, successor } })
       }
     }
   }

@@ -51,12 +51,13 @@ fn times(count: Int) -> Text {
 pub fn hint(advice: Advice, plan: Plan) -> Text { "Allow me. {explain(advice, plan)}" }
 
 fn explain(advice: Advice, plan: Plan) -> Text {
-  if plan.spouse(advice.marriage) == advice.spouse { return amendment(advice, plan) }
-  descent = advice.forebear.map(it => " with {forebear(plan, it)} as forebear") else ""
-  wedding = "{advice.spouse.title()} marries into generation {numeral(advice.marriage)}{descent}, "
-    + "and their {advice.successor.name} child carries on."
-  former = plan.marriage_of(advice.spouse) else return wedding
-  match plan.spouse(advice.marriage) {
+  (marriage, spouse, arranged) = (advice.marriage, advice.spouse(), advice.arranged)
+  if plan.spouse(marriage) == spouse { return amendment(advice, plan) }
+  descent = arranged.forebear.map(it => " with {forebear(plan, it)} as forebear") else ""
+  wedding = "{spouse.title()} marries into generation {numeral(marriage)}{descent}, "
+    + "and their {arranged.successor.name} child carries on."
+  former = plan.marriage_of(spouse) else return wedding
+  match plan.spouse(marriage) {
     some(displaced) => "{wedding} {displaced.title()} moves to generation {numeral(former)}."
     none => "{wedding} That leaves generation {numeral(former)} unwed."
   }
@@ -64,14 +65,15 @@ fn explain(advice: Advice, plan: Plan) -> Text {
 
 // For a hint that keeps the spouse.
 fn amendment(advice: Advice, plan: Plan) -> Text {
+  Advice { marriage, arranged } = advice
   var changes = List<Text>()
-  if advice.forebear is some(generation) and plan.forebear(advice.marriage) != generation {
-    changes.push("{advice.spouse.title()}'s forebear had better be {forebear(plan, generation)}.")
+  if arranged.forebear is some(generation) and plan.forebear(marriage) != generation {
+    changes.push("{advice.spouse().title()}'s forebear had better be {forebear(plan, generation)}.")
   }
 
-  if advice.successor != plan.successor(advice.marriage) {
-    heir = "the heir of generation {numeral(advice.marriage + 1)}"
-    changes.push("The {advice.successor.name} child had better be {heir}.")
+  if arranged.successor != plan.successor(marriage) {
+    heir = "the heir of generation {numeral(marriage + 1)}"
+    changes.push("The {arranged.successor.name} child had better be {heir}.")
   }
 
   changes.join(" ")

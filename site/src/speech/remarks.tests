@@ -1,10 +1,11 @@
+import ../rules/plan { Match }
 import ../rules/plates { Birth }
 import ../rules/sample_plans { exile_winner, late_nose, shuffled_plan }
 
 test "a hint that calls off a later marriage says which" {
   var plan = Plan()
   plan.marry(9, :fopp)
-  advice = Advice { marriage: 3, spouse: :fopp, successor: :elder }
+  advice = Advice { marriage: 3, arranged: Match { spouse: :fopp, successor: :elder } }
   expect explain(advice, plan).contains("generation IX")
 }
 
@@ -18,7 +19,7 @@ test "a hint that brings in a spouse names just the generations whose spouse it 
     if is_gap[i] { before.dismiss(i + 1) }
   }
 
-  if before.spouse(advice.marriage) == advice.spouse { return }
+  if before.spouse(advice.marriage) == advice.spouse() { return }
   var after = copy before
   advice.apply(edit after)
   said = explain(advice, before).replace(",", " ").replace(".", " ")
@@ -28,16 +29,18 @@ test "a hint that brings in a spouse names just the generations whose spouse it 
   }
 }
 
+fn for_lady_cousin(marriage: Marriage, successor: Birth, from: Generation) -> Advice {
+  Advice { marriage, arranged: Match { spouse: :lady_cousin, successor, forebear: from } }
+}
+
 test "a hint says which forebear it chooses, and names nothing that it leaves alone" {
   plan = exile_winner()
-  advice = Advice { marriage: 8, spouse: :lady_cousin, successor: :younger, forebear: 5 }
   forebear_changes = "Lady Cousin's forebear had better be the younger of V."
   heir_changes = "The elder child had better be the heir of generation IX."
-  expect explain(advice, plan) == forebear_changes
-  expect explain(Advice { ..advice, successor: :elder }, plan)
-    == "{forebear_changes} {heir_changes}"
-  expect explain(Advice { ..advice, successor: :elder, forebear: 4 }, plan) == heir_changes
-  expect explain(Advice { ..advice, marriage: 6, forebear: 4 }, plan)
+  expect explain(for_lady_cousin(8, :younger, from: 5), plan) == forebear_changes
+  expect explain(for_lady_cousin(8, :elder, from: 5), plan) == "{forebear_changes} {heir_changes}"
+  expect explain(for_lady_cousin(8, :elder, from: 4), plan) == heir_changes
+  expect explain(for_lady_cousin(6, :younger, from: 4), plan)
     == "Lady Cousin marries into generation VI with the elder of IV as forebear, "
       + "and their younger child carries on. Lord Dimsey moves to generation VIII."
 }
