@@ -227,7 +227,9 @@ test "no wrong byte anywhere in the save changes a sheet or an honor in silence"
   }
 }
 
-const old_courts = Map.of(["coronation"], name => (Text(name), court_with(has_cousins: false)))
+fn old_courts(has_cousins: Bool = false) -> Map<Text, Court> {
+  Map.of(["coronation"], name => (Text(name), court_with(has_cousins)))
+}
 
 // This was saved before a folio had `is_sheet_lost`.
 const old_save = `{"last_opened":"coronation","folios":{"coronation":{"sheet":{"plan":{"matches":[`
@@ -236,7 +238,7 @@ const old_save = `{"last_opened":"coronation","folios":{"coronation":{"sheet":{"
   + `]},"printed":3,"pulls":2,"hints":1},"best":"flawless"}}}`
 
 test "a save is read back as it was written" {
-  shelf = read_shelf(old_save, old_courts) else panic("it wasn't read")
+  shelf = read_shelf(old_save, old_courts()) else panic("it wasn't read")
   Folio { sheet, best, .. } = shelf.folio("coronation")
   expect (sheet.printed, sheet.pulls, sheet.hints) == (3, 2, 1) and best == :flawless
   expect sheet.plan.spouse(2) == some(:rue) and sheet.plan.successor(2) == :younger
@@ -253,6 +255,9 @@ test "a sheet that no game could have made is refused, without a panic" {
     (`"printed":3`, `"printed":0`),
     (`"hints":1`, `"hints":-1`),
   )
-  expect read_shelf(old_save.replace(sound, damaged), old_courts)?.folio("coronation")
+
+  // A cousin is offered, so that she's refused for her forebear and not as a stranger.
+  offered = old_courts(has_cousins: damaged.contains("cousin"))
+  expect read_shelf(old_save.replace(sound, damaged), offered)?.folio("coronation")
     == Folio { best: :flawless, is_sheet_lost: true }
 }
