@@ -1,5 +1,5 @@
 // Marrying cousins, and choosing their forebears.
-import test_tabs { BrowserTab, css, open_tab, role, wait }
+import test_tabs { BrowserTab, css, open_tab, role }
 import ./playing {
   choose, choose_forebear, forebears, marry_off_the_exile, noses, open_arranged, open_exile,
   open_phone, open_printed, plates, print_at_once, saved_plan, saved_text, speech, spouses,

@@ -1,6 +1,6 @@
 // What's kept of a save that's damaged, and what the player is told.
 import json
-import test_tabs { BrowserTab, css, open_tab }
+import test_tabs { css, open_tab }
 import ./chronicles/library { Book }
 import ./playing {
   arrange_the_coronation, choose, noses, open_saved, print_at_once, saved_shelf, saved_text, speech,

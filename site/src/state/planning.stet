@@ -3,7 +3,6 @@ import ../rules/people { Suitor }
 import ../rules/plan { Generation, Marriage, Plan }
 import ../rules/plates { Birth }
 import ../rules/solver { advise }
-import ../rules/words
 import ../speech/remarks
 import ./game
 import ./press

@@ -1,4 +1,4 @@
-// Which thing the chronicler speaks of just now. All that he can say is in speech/.
+// Which thing the chronicler speaks of just now. His words are in speech/.
 import ../speech/counsel
 import ../speech/proclamations
 import ../speech/remarks
