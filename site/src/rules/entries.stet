@@ -1,6 +1,7 @@
 // Finds the chronicles' entries in a save, and the values in those, whatever state the text is in.
 // It judges nothing: salvage.stet has the rules for damage.
 import json { Json }
+import ./sheet { Sheet }
 
 // The text that's filed under one name. That's none for a sheet that follows no name we know.
 pub data Entry { name: Text?, text: Text }
@@ -16,7 +17,7 @@ pub fn parse_entries(save: Str) -> List<Entry>? {
 // For a save that `parse_entries` refuses. An entry is then all that lies between its name and the
 // next entry.
 pub fn cut_entries(save: Str, names: [Text]) -> List<Entry> {
-  stretches = cut_at_names(save, names)
+  stretches = without_false_starts(cut_at_names(save, names))
 
   // In JSON, a name that comes twice has two entries. In other text, the second may be a stray.
   if json.try_decode<json.RawJson>(save) is none { joined_by_name(stretches) } else { stretches }
@@ -41,6 +42,22 @@ fn cut_at_names(save: Str, names: [Text]) -> List<Entry> {
     if not found.is_empty() { found[found.size - 1].text.add(piece) }
     is_in_sheet = opens_sheet or (is_in_sheet and not piece.ends_with(honor_label))
     name = labels.find_where(it => piece.ends_with(it)).map(i => names[i])
+  }
+
+  found
+}
+
+// Damage to a sheet can spell "sheet" too. So a stretch with no name, and no sheet that can be read,
+// is only the rest of the one above, if that breaks off before its honor.
+fn without_false_starts(stretches: [Entry]) -> List<Entry> {
+  var found = List<Entry>()
+  for i, stretch in stretches {
+    is_false_start = stretch.name is none
+      and stretches.get(i - 1) is some(above)
+      and is_unclosed(above.text)
+      and not above.text.contains(honor_label)
+      and member<Sheet>(stretch.text, "sheet") is none
+    if is_false_start { found[found.size - 1].text.add(stretch.text) } else { found.push(stretch) }
   }
 
   found

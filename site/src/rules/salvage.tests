@@ -72,6 +72,22 @@ test "nor does damage that spells a name which belongs elsewhere in the save" {
   }
 }
 
+test "nor does damage that looks like the start of another sheet" {
+  (name, junk) = (each("first", "second", "third"), each(`sheet"`, `"sheet"`, `{"sheet"`))
+  for at, byte in json.encode(sample_shelf().folio(name).sheet).bytes {
+    if byte == ':' { expect_damage_is_contained(name, at, at, junk) }
+  }
+}
+
+test "a sheet that breaks off doesn't take the honor of a whole one that has lost its name" {
+  shelf = sample_shelf()
+  text =
+    json.encode(shelf).replace(`"hints":2},"best":"unearned","is_sheet_lost":false},"third":`, "")
+  found = read_shelf(text, courts()) else panic("all is lost")
+  expect found.folio("first") == shelf.folio("first")
+  for name in names[1..] { expect found.folio(name) == Folio { is_sheet_lost: true } }
+}
+
 test "a save that's cut short keeps each whole sheet, and loses no other in silence" {
   shelf = sample_shelf()
   text = json.encode(shelf)
