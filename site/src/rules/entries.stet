@@ -47,8 +47,8 @@ fn cut_at_names(save: Str, names: [Text]) -> List<Entry> {
   found
 }
 
-// Damage to a sheet can spell "sheet" too. So a stretch with no name, and no sheet that can be read,
-// is only the rest of the one above, if that breaks off before its honor.
+// Damage to a sheet can spell "sheet" too. So a stretch with no name, and no sheet that can be
+// read, is only the rest of the one above, if that breaks off before its honor.
 fn without_false_starts(stretches: [Entry]) -> List<Entry> {
   var found = List<Entry>()
   for i, stretch in stretches {
